@@ -1,0 +1,13 @@
+# Notes
+
+## Open questions
+- **What should a table do with another table's snapshot?** The spec says that snapshots are read through the table that made them. A table has no identity to check without reaching for the clock or random numbers, so this is left as the caller's duty. The table panics if the snapshot needs more storage than it has, and otherwise can't tell, and reads its own elements at those places.
+- **Does "splicing" include putting a slice back in?** The spec lists only inserts, deletes, slices and snapshots, but an audio editor has to move samples, and stored elements are never copied. So `paste` inserts a slice or a snapshot without copying its elements.
+
+## Rules that must always hold
+1. Any series of edits reads back the same as those edits made to a plain array.
+2. A snapshot or a slice reads the same after any later edits.
+3. Once stored, an element is never copied or overwritten.
+4. Applying a change report to the first snapshot yields the second.
+5. A report names just what was deleted or inserted between its two snapshots, even if identical content was put back.
+6. An edit's cost depends on the number of pieces and the elements inserted, however long the sequence.
