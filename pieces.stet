@@ -1,0 +1,119 @@
+// A sequence of pieces, as an AVL tree that's indexed by position.
+//
+// Nodes are immutable. An edit builds new ones along the paths to what it changes and shares all
+// the others, so keeping the old tree costs little.
+
+// The elements at the addresses start..end.
+pub data Piece { start: Size, end: Size } where start < end
+
+pub fn Piece.size(self) -> Size { @end - @start }
+
+pub type Tree = Frozen<Node>?
+
+// `size` counts the elements of all the pieces in this subtree.
+pub type Node {
+  pub readonly size: Size,
+  pub readonly height: Size,
+  pub readonly piece: Piece,
+  pub readonly left: Tree,
+  pub readonly right: Tree,
+}
+
+pub fn size_of(tree: Tree) -> Size { tree?.size else 0 }
+
+pub fn height_of(tree: Tree) -> Size { tree?.height else 0 }
+
+// The elements at the addresses start..end, as one piece, or as none if the range is empty.
+pub fn span(start: Size, end: Size) -> Tree {
+  if start < end { branch(none, Piece { start, end }, none) } else { none }
+}
+
+// Returns the address of the element at a position.
+pub fn address_at(tree: Tree, position: Int) -> Size {
+  require 0 <= position < size_of(tree)
+
+  node = tree else panic("an empty tree has no positions")
+  offset = position - size_of(node.left)
+  if offset < 0 {
+    address_at(node.left, position)
+  } else if offset < node.piece.size() {
+    node.piece.start + offset
+  } else {
+    address_at(node.right, offset - node.piece.size())
+  }
+}
+
+// Adds the tree's pieces to a list, in order.
+pub fn collect(tree: Tree, edit pieces: List<Piece>) {
+  node = tree else return
+  collect(node.left, edit pieces)
+  pieces.push(node.piece)
+  collect(node.right, edit pieces)
+}
+
+// Returns the elements at the positions start..end.
+pub fn slice(tree: Tree, start: Int, end: Int) -> Tree {
+  require 0 <= start <= end <= size_of(tree)
+
+  if start == end { return none }
+  if end - start == size_of(tree) { return tree }
+  node = tree else return none
+  piece_start = size_of(node.left)
+  piece_end = piece_start + node.piece.size()
+  if end <= piece_start { return slice(node.left, start, end) }
+  if start >= piece_end { return slice(node.right, start - piece_end, end - piece_end) }
+
+  kept = Piece {
+    start: node.piece.start + max(start - piece_start, 0),
+    end: node.piece.end - max(piece_end - end, 0),
+  }
+
+  left = slice(node.left, min(start, piece_start), piece_start)
+  right = slice(node.right, 0, max(end - piece_end, 0))
+  join(left, kept, right)
+}
+
+// Puts a piece between two trees of any heights.
+fn join(take left: Tree, piece: Piece, take right: Tree) -> Tree {
+  if left is some(tall) and tall.height > height_of(right) + 1 {
+    rebalance(tall.left, tall.piece, join(tall.right, piece, right))
+  } else if right is some(tall) and tall.height > height_of(left) + 1 {
+    rebalance(join(left, piece, tall.left), tall.piece, tall.right)
+  } else {
+    branch(left, piece, right)
+  }
+}
+
+// Puts a piece between two trees whose heights differ by two at most.
+fn rebalance(take left: Tree, piece: Piece, take right: Tree) -> Tree {
+  if left is some(tall) and tall.height > height_of(right) + 1 {
+    if tall.right is some(inner) and inner.height > height_of(tall.left) {
+      branch(
+        branch(tall.left, tall.piece, inner.left),
+        inner.piece,
+        branch(inner.right, piece, right),
+      )
+    } else {
+      branch(tall.left, tall.piece, branch(tall.right, piece, right))
+    }
+  } else if right is some(tall) and tall.height > height_of(left) + 1 {
+    if tall.left is some(inner) and inner.height > height_of(tall.right) {
+      branch(
+        branch(left, piece, inner.left),
+        inner.piece,
+        branch(inner.right, tall.piece, tall.right),
+      )
+    } else {
+      branch(branch(left, piece, tall.left), tall.piece, tall.right)
+    }
+  } else {
+    branch(left, piece, right)
+  }
+}
+
+// Puts a piece between two trees whose heights differ by one at most.
+fn branch(take left: Tree, piece: Piece, take right: Tree) -> Tree {
+  size = size_of(left) + piece.size() + size_of(right)
+  height = max(height_of(left), height_of(right)) + 1
+  Frozen.of(Node { size, height, piece, left, right })
+}

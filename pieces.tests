@@ -1,0 +1,59 @@
+fn pieces_of(tree: Tree) -> List<Piece> {
+  var pieces = List<Piece>()
+  collect(tree, edit pieces)
+  pieces
+}
+
+fn listed_addresses(tree: Tree) -> List<Int> {
+  pieces_of(tree).flat_map(piece => List.filled_by(piece.size(), i => piece.start + i))
+}
+
+fn is_sound(tree: Tree) -> Bool {
+  node = tree else return true
+  (left, right) = (height_of(node.left), height_of(node.right))
+  (left - right).abs() <= 1
+    and node.height == max(left, right) + 1
+    and node.size == pieces_of(tree).sum(piece => piece.size())
+    and is_sound(node.left)
+    and is_sound(node.right)
+}
+
+// Pieces of one to three elements, with gaps between their addresses.
+fn scattered(count: Int, base: Int = 0) -> Tree {
+  var tree: Tree = none
+  for i in 0..count {
+    start = base + 4 * i
+    tree = join(tree, Piece { start, end: start + 1 + i % 3 }, none)
+  }
+
+  tree
+}
+
+test "trees of any heights join into a balanced one" {
+  left = scattered(each(0..20))
+  right = scattered(each(0..20), 1000)
+  joined = join(left, Piece { start: 500, end: 502 }, right)
+  expect listed_addresses(joined) == listed_addresses(left) + [500, 501] + listed_addresses(right)
+  expect is_sound(joined)
+}
+
+test "every position leads to its address" {
+  tree = scattered(each(1..20))
+  for position, address in listed_addresses(tree) { expect address_at(tree, position) == address }
+}
+
+test "every slice of a small tree is right, and balanced" {
+  tree = scattered(each(0..20))
+  all = listed_addresses(tree)
+  for end in 0..=all.size {
+    for start in 0..=end {
+      part = slice(tree, start, end)
+      expect listed_addresses(part) == all[start..end] and is_sound(part)
+    }
+  }
+}
+
+test "an empty range of addresses has no piece" {
+  expect span(3, 3) is none
+  expect listed_addresses(span(3, 5)) == [3, 4]
+}
