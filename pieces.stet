@@ -73,6 +73,44 @@ pub fn slice(tree: Tree, start: Int, end: Int) -> Tree {
   join(left, kept, right)
 }
 
+// Replaces the elements at the positions start..end with those of `middle`.
+pub fn splice(tree: Tree, start: Int, end: Int, middle: Tree) -> Tree {
+  require 0 <= start <= end <= size_of(tree)
+
+  node = tree else return middle
+  piece_start = size_of(node.left)
+  piece_end = piece_start + node.piece.size()
+
+  // An edit that only touches this node's piece stops here too, since it may merge with that piece.
+  if end < piece_start {
+    join(splice(node.left, start, end, middle), node.piece, node.right)
+  } else if start > piece_end {
+    join(node.left, node.piece, splice(node.right, start - piece_end, end - piece_end, middle))
+  } else {
+    concat(concat(slice(tree, 0, start), middle), slice(tree, end, node.size))
+  }
+}
+
+// Puts one tree after another. The pieces that meet are merged if they're neighbours in storage,
+// which keeps a run of typing in one piece.
+fn concat(left: Tree, right: Tree) -> Tree {
+  last = last_piece(left else return right)
+  first = first_piece(right else return left)
+  rest = slice(right, first.size(), size_of(right))
+  if last.end != first.start { return join(left, first, rest) }
+
+  merged = Piece { ..last, end: first.end }
+  join(slice(left, 0, size_of(left) - last.size()), merged, rest)
+}
+
+fn first_piece(node: Node) -> Piece {
+  if node.left is some(left) { first_piece(left) } else { node.piece }
+}
+
+fn last_piece(node: Node) -> Piece {
+  if node.right is some(right) { last_piece(right) } else { node.piece }
+}
+
 // Puts a piece between two trees of any heights.
 fn join(take left: Tree, piece: Piece, take right: Tree) -> Tree {
   if left is some(tall) and tall.height > height_of(right) + 1 {

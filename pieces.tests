@@ -57,3 +57,27 @@ test "an empty range of addresses has no piece" {
   expect span(3, 3) is none
   expect listed_addresses(span(3, 5)) == [3, 4]
 }
+
+test "every splice of a small tree is right, and balanced" {
+  tree = scattered(each(0..13))
+  middle = scattered(each(0, 1, 2, 9), 1000)
+  all = listed_addresses(tree)
+  for end in 0..=all.size {
+    for start in 0..=end {
+      edited = splice(tree, start, end, middle)
+      expect listed_addresses(edited) == all[..start] + listed_addresses(middle) + all[end..]
+      expect is_sound(edited)
+    }
+  }
+}
+
+test "pieces merge again, wherever in the tree they were parted" {
+  tree = scattered(each(1..20))
+  for at in 0..=size_of(tree) {
+    parted = splice(tree, at, at, span(1000, 1002))
+    expect pieces_of(splice(parted, at, at + 2, none)) == pieces_of(tree)
+
+    longer = splice(parted, at + 2, at + 2, span(1002, 1003))
+    expect pieces_of(longer).size == pieces_of(parted).size
+  }
+}
