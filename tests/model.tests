@@ -1,0 +1,83 @@
+// Makes the same edits to a table and to a plain list, through the package's public calls alone.
+import piecetable { PieceTable }
+import random
+
+// A step's numbers are reduced to fit the sequence as it is then.
+type Count = u8 where it <= 5
+type Step = insert(u16, Count) | delete(u16, Count) | replace(u16, u16, Count)
+
+type Trial { table: PieceTable<Int>, model: List<Int>, next_value: Int }
+
+fn Trial.new(size: Int) -> Trial {
+  contents = List.filled_by(size, i => i)
+  Trial { table: PieceTable.new(contents), model: contents, next_value: size }
+}
+
+fn Trial.position(self, pick: u16) -> Int { Int(pick) % (@model.size + 1) }
+
+fn Trial.range(self, one: u16, other: u16) -> (Int, Int) {
+  (min(@position(one), @position(other)), max(@position(one), @position(other)))
+}
+
+// No two elements have the same value, so none can be mistaken for another.
+fn Trial.new_values(edit self, count: Int) -> List<Int> {
+  first = @next_value
+  @next_value += count
+  List.filled_by(count, i => first + i)
+}
+
+fn Trial.take_step(edit self, step: Step) {
+  match step {
+    :insert(pick, count) => {
+      at = @position(pick)
+      values = @new_values(count)
+      @table.insert(at, values)
+      @model.replace_range(at, at, values)
+    }
+    :delete(pick, count) => {
+      start = @position(pick)
+      end = min(start + count, @model.size)
+      @table.delete(start, end)
+      @model.remove_range(start, end)
+    }
+    :replace(one, other, count) => {
+      (start, end) = @range(one, other)
+      values = @new_values(count)
+      @table.replace(start, end, values)
+      @model.replace_range(start, end, values)
+    }
+  }
+}
+
+fn Trial.check_contents(self) {
+  expect @table.size() == @model.size and @table.list() == @model
+  expect @table.runs().all(run => not run.is_empty())
+  for position, value in @model { expect @table.get(position) == value }
+}
+
+test "any series of edits reads back as it would from a plain list" (size: u8, steps: List<Step>) {
+  var trial = Trial.new(size)
+  for step in steps {
+    trial.take_step(step)
+    trial.check_contents()
+  }
+}
+
+// Generated lists of steps are short, so this makes a deep tree and fills several blocks.
+fn random_step(edit rng: random.Rng) -> Step {
+  pick = u16(rng.below(60_000))
+  count = Count(u8(rng.below(6)))
+  match rng.below(10) {
+    0..=5 => :insert(pick, count)
+    6..=8 => :delete(pick, count)
+    else => :replace(pick, pick + u16(rng.below(2)), count)
+  }
+}
+
+test "a long series does too" {
+  var rng = random.new(each(1..4)), trial = Trial.new(1500)
+  for _ in 0..10 {
+    for _ in 0..200 { trial.take_step(random_step(edit rng)) }
+    trial.check_contents()
+  }
+}
