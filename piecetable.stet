@@ -12,6 +12,11 @@ import ./storage { Storage }
 // It's unique so that it's never copied by accident, along with every element that it has stored.
 pub unique type PieceTable<T: Owned> { storage: Storage<T>, tree: Tree }
 
+// The sequence as it once was, or a slice of that. It holds pieces and no elements, so copying one
+// takes constant time, and it's read through the table that made it. `stored` is how many elements
+// that table had stored by then.
+pub type Snapshot { tree: Tree, stored: Size }
+
 pub fn PieceTable.new(take contents: List<T>) -> PieceTable<T> {
   var storage = Storage<T>.new()
   storage.append(contents)
@@ -44,17 +49,50 @@ pub fn PieceTable.replace(edit self, start: Int, end: Int, take elements: List<T
   @tree = pieces.splice(@tree, start, end, pieces.span(address, @storage.size))
 }
 
-// Returns the element at a position without copying it, or none if there's no such position.
-pub fn PieceTable.get(self, position: Int) -> read T? {
-  if not 0 <= position < @size() { return none }
-  @storage.at(pieces.address_at(@tree, position))
+// Saves the sequence as it is now, in constant time.
+pub fn PieceTable.snapshot(self) -> Snapshot { Snapshot { tree: @tree, stored: @storage.size } }
+
+// Saves the elements that are now at start..end, without copying them.
+pub fn PieceTable.slice(self, start: Int, end: Int) -> Snapshot {
+  require 0 <= start <= end <= @size()
+
+  @snapshot().slice(start, end)
 }
+
+// Makes a snapshot or a slice the whole sequence, in constant time. Every other snapshot stays
+// valid, so this does both undo and redo.
+pub fn PieceTable.restore(edit self, snapshot: Snapshot) {
+  require @covers(snapshot)
+
+  @tree = snapshot.tree
+}
+
+// Returns the element at a position without copying it, or none if there's no such position.
+pub fn PieceTable.get(self, position: Int) -> read T? { @get_in(@snapshot(), position) }
 
 // Returns the sequence as runs of elements, in order, which are borrowed from storage. No run is
 // empty, and where one ends has no meaning.
-pub fn PieceTable.runs(self) -> List<[T]> {
+pub fn PieceTable.runs(self) -> List<[T]> { @runs_of(@snapshot()) }
+
+// Returns a copy of the whole sequence.
+pub fn PieceTable.list<T: Owned + Copy>(self) -> List<T> { @list_of(@snapshot()) }
+
+// Like `get`, for a snapshot or a slice.
+pub fn PieceTable.get_in(self, snapshot: Snapshot, position: Int) -> read T? {
+  from self
+  require @covers(snapshot)
+
+  if not 0 <= position < snapshot.size() { return none }
+  @storage.at(pieces.address_at(snapshot.tree, position))
+}
+
+// Like `runs`, for a snapshot or a slice.
+pub fn PieceTable.runs_of(self, snapshot: Snapshot) -> List<[T]> {
+  from self
+  require @covers(snapshot)
+
   var in_order = List<Piece>(), runs = List<[T]>()
-  pieces.collect(@tree, edit in_order)
+  pieces.collect(snapshot.tree, edit in_order)
   for piece in in_order {
     var address = piece.start
     while address < piece.end {
@@ -67,10 +105,25 @@ pub fn PieceTable.runs(self) -> List<[T]> {
   runs
 }
 
-// Returns a copy of the whole sequence.
-pub fn PieceTable.list<T: Owned + Copy>(self) -> List<T> {
+// Like `list`, for a snapshot or a slice.
+pub fn PieceTable.list_of<T: Owned + Copy>(self, snapshot: Snapshot) -> List<T> {
+  require @covers(snapshot)
+
   var elements = List<T>()
-  elements.reserve_exact(@size())
-  for run in @runs() { elements.extend(run) }
+  elements.reserve_exact(snapshot.size())
+  for run in @runs_of(snapshot) { elements.extend(run) }
   elements
+}
+
+// Whether the table has stored as many elements as a snapshot needs. That's always true of its own
+// snapshots. It can be true of another table's too, so it doesn't show where a snapshot came from.
+pub fn PieceTable.covers(self, snapshot: Snapshot) -> Bool { snapshot.stored <= @storage.size }
+
+pub fn Snapshot.size(self) -> Size { pieces.size_of(@tree) }
+
+// Returns the part of this snapshot at start..end.
+pub fn Snapshot.slice(self, start: Int, end: Int) -> Snapshot {
+  require 0 <= start <= end <= @size()
+
+  Snapshot { tree: pieces.slice(@tree, start, end), stored: @stored }
 }

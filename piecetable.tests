@@ -1,3 +1,6 @@
+import sim
+import tasks
+
 fn table_of(text: Str) -> PieceTable<u8> { PieceTable.new(copy text.bytes) }
 
 fn text_of(table: PieceTable<u8>) -> Text { table.list().utf8_lossy() }
@@ -41,4 +44,61 @@ test "a long run of typing is one piece, which reads across blocks of storage" {
   var in_order = List<Piece>()
   pieces.collect(table.tree, edit in_order)
   expect in_order.size == 3
+}
+
+test "snapshots undo and redo, and survive an edit after an undo" {
+  var table = table_of("one")
+  first = table.snapshot()
+  table.insert(3, copy " two".bytes)
+  second = table.snapshot()
+
+  table.restore(first)
+  table.insert(3, copy " three".bytes)
+  expect text_of(table) == "one three"
+
+  table.restore(second)
+  expect text_of(table) == "one two" and table.list_of(first) == "one".bytes
+}
+
+test "a slice outlives the elements' deletion" {
+  var table = table_of("hello world")
+  word = table.slice(6, 11)
+  table.delete(0, 11)
+  expect table.list_of(word) == "world".bytes and table.list_of(word.slice(1, 3)) == "or".bytes
+}
+
+test "a snapshot from a table that has stored more isn't covered" {
+  short = table_of("ab")
+  expect short.covers(short.snapshot()) and not short.covers(table_of("abc").snapshot())
+}
+
+type Misuse =
+  | insert_before_start
+  | insert_past_end
+  | delete_backward
+  | delete_past_end
+  | replace_past_end
+  | slice_past_end
+  | restore_foreign
+  | read_foreign
+
+fn commit(misuse: Misuse) {
+  var table = table_of("abc")
+  foreign = table_of("longer").snapshot()
+  match misuse {
+    :insert_before_start => table.insert(-1, ['x'])
+    :insert_past_end => table.insert(4, ['x'])
+    :delete_backward => table.delete(2, 1)
+    :delete_past_end => table.delete(0, 4)
+    :replace_past_end => table.replace(3, 4, ['x'])
+    :slice_past_end => _ = table.slice(1, 4)
+    :restore_foreign => table.restore(foreign)
+    :read_foreign => _ = table.get_in(foreign, 0)
+  }
+}
+
+test "a caller's mistake panics" {
+  sim.allow_panics(1)
+  misuse = each(Misuse.all)
+  expect tasks.isolated(() => commit(misuse)) fails tasks.StopReport { reason: :panic, .. }
 }

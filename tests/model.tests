@@ -1,16 +1,28 @@
 // Makes the same edits to a table and to a plain list, through the package's public calls alone.
-import piecetable { PieceTable }
+import piecetable { PieceTable, Snapshot }
 import random
 
 // A step's numbers are reduced to fit the sequence as it is then.
 type Count = u8 where it <= 5
-type Step = insert(u16, Count) | delete(u16, Count) | replace(u16, u16, Count)
 
-type Trial { table: PieceTable<Int>, model: List<Int>, next_value: Int }
+type Step =
+  | insert(u16, Count)
+  | delete(u16, Count)
+  | replace(u16, u16, Count)
+  | save
+  | save_slice(u16, u16)
+  | restore(u16)
+
+// A snapshot, beside a copy of what the plain list held then.
+type Saved { snapshot: Snapshot, model: List<Int> }
+
+type Trial { table: PieceTable<Int>, model: List<Int>, saved: List<Saved>, next_value: Int }
 
 fn Trial.new(size: Int) -> Trial {
   contents = List.filled_by(size, i => i)
-  Trial { table: PieceTable.new(contents), model: contents, next_value: size }
+  table = PieceTable.new(contents)
+  first = Saved { snapshot: table.snapshot(), model: contents }
+  Trial { table, model: contents, saved: [first], next_value: size }
 }
 
 fn Trial.position(self, pick: u16) -> Int { Int(pick) % (@model.size + 1) }
@@ -46,6 +58,16 @@ fn Trial.take_step(edit self, step: Step) {
       @table.replace(start, end, values)
       @model.replace_range(start, end, values)
     }
+    :save => @saved.push(Saved { snapshot: @table.snapshot(), model: @model })
+    :save_slice(one, other) => {
+      (start, end) = @range(one, other)
+      @saved.push(Saved { snapshot: @table.slice(start, end), model: @model[start..end] })
+    }
+    :restore(pick) => {
+      saved = @saved[Int(pick) % @saved.size]
+      @table.restore(saved.snapshot)
+      @model = saved.model
+    }
   }
 }
 
@@ -55,11 +77,23 @@ fn Trial.check_contents(self) {
   for position, value in @model { expect @table.get(position) == value }
 }
 
+fn Trial.check_snapshots(self) {
+  for saved in @saved {
+    (snapshot, size) = (saved.snapshot, saved.model.size)
+    expect snapshot.size() == size and @table.list_of(snapshot) == saved.model
+    expect @table.list_of(snapshot.slice(size / 3, size / 2)) == saved.model[size / 3..size / 2]
+    for position in [-1, 0, size / 2, size - 1, size] {
+      expect @table.get_in(snapshot, position) == saved.model.get(position)
+    }
+  }
+}
+
 test "any series of edits reads back as it would from a plain list" (size: u8, steps: List<Step>) {
   var trial = Trial.new(size)
   for step in steps {
     trial.take_step(step)
     trial.check_contents()
+    trial.check_snapshots()
   }
 }
 
@@ -67,9 +101,11 @@ test "any series of edits reads back as it would from a plain list" (size: u8, s
 fn random_step(edit rng: random.Rng) -> Step {
   pick = u16(rng.below(60_000))
   count = Count(u8(rng.below(6)))
-  match rng.below(10) {
-    0..=5 => :insert(pick, count)
-    6..=8 => :delete(pick, count)
+  match rng.below(1000) {
+    0..=9 => :save
+    10 => :restore(pick)
+    11..=599 => :insert(pick, count)
+    600..=899 => :delete(pick, count)
     else => :replace(pick, pick + u16(rng.below(2)), count)
   }
 }
@@ -80,4 +116,6 @@ test "a long series does too" {
     for _ in 0..200 { trial.take_step(random_step(edit rng)) }
     trial.check_contents()
   }
+
+  trial.check_snapshots()
 }
