@@ -4,7 +4,11 @@
 // the others, so keeping the old tree costs little.
 
 // The elements at the addresses start..end.
-pub data Piece { start: Size, end: Size } where start < end
+//
+// A paste lets a sequence use an address twice, or in a new place, so each pasted piece gets a
+// stamp of its own. Other pieces have the stamp 0. A stamp and an address together then stand for
+// one insertion of one element, which is what lets snapshots be compared by their pieces.
+pub data Piece { stamp: Size, start: Size, end: Size } where start < end
 
 pub fn Piece.size(self) -> Size { @end - @start }
 
@@ -25,7 +29,7 @@ pub fn height_of(tree: Tree) -> Size { tree?.height else 0 }
 
 // The elements at the addresses start..end, as one piece, or as none if the range is empty.
 pub fn span(start: Size, end: Size) -> Tree {
-  if start < end { branch(none, Piece { start, end }, none) } else { none }
+  if start < end { branch(none, Piece { stamp: 0, start, end }, none) } else { none }
 }
 
 // Returns the address of the element at a position.
@@ -64,6 +68,7 @@ pub fn slice(tree: Tree, start: Int, end: Int) -> Tree {
   if start >= piece_end { return slice(node.right, start - piece_end, end - piece_end) }
 
   kept = Piece {
+    ..node.piece,
     start: node.piece.start + max(start - piece_start, 0),
     end: node.piece.end - max(piece_end - end, 0),
   }
@@ -91,13 +96,23 @@ pub fn splice(tree: Tree, start: Int, end: Int, middle: Tree) -> Tree {
   }
 }
 
+// Returns a tree of the same addresses, in which each piece has a new stamp.
+pub fn restamp(tree: Tree, edit last_stamp: Size) -> Tree {
+  node = try tree
+  last_stamp += 1
+  piece = Piece { ..node.piece, stamp: last_stamp }
+  left = restamp(node.left, edit last_stamp)
+  right = restamp(node.right, edit last_stamp)
+  branch(left, piece, right)
+}
+
 // Puts one tree after another. The pieces that meet are merged if they're neighbours in storage,
 // which keeps a run of typing in one piece.
 fn concat(left: Tree, right: Tree) -> Tree {
   last = last_piece(left else return right)
   first = first_piece(right else return left)
   rest = slice(right, first.size(), size_of(right))
-  if last.end != first.start { return join(left, first, rest) }
+  if last.end != first.start or last.stamp != first.stamp { return join(left, first, rest) }
 
   merged = Piece { ..last, end: first.end }
   join(slice(left, 0, size_of(left) - last.size()), merged, rest)

@@ -23,7 +23,7 @@ fn scattered(count: Int, base: Int = 0) -> Tree {
   var tree: Tree = none
   for i in 0..count {
     start = base + 4 * i
-    tree = join(tree, Piece { start, end: start + 1 + i % 3 }, none)
+    tree = join(tree, Piece { stamp: 0, start, end: start + 1 + i % 3 }, none)
   }
 
   tree
@@ -32,7 +32,7 @@ fn scattered(count: Int, base: Int = 0) -> Tree {
 test "trees of any heights join into a balanced one" {
   left = scattered(each(0..20))
   right = scattered(each(0..20), 1000)
-  joined = join(left, Piece { start: 500, end: 502 }, right)
+  joined = join(left, Piece { stamp: 0, start: 500, end: 502 }, right)
   expect listed_addresses(joined) == listed_addresses(left) + [500, 501] + listed_addresses(right)
   expect is_sound(joined)
 }
@@ -80,4 +80,11 @@ test "pieces merge again, wherever in the tree they were parted" {
     longer = splice(parted, at + 2, at + 2, span(1002, 1003))
     expect pieces_of(longer).size == pieces_of(parted).size
   }
+}
+
+test "restamping keeps the addresses, and gives each piece a stamp of its own" {
+  var last_stamp: Size = 10
+  tree = restamp(scattered(4), edit last_stamp)
+  expect listed_addresses(tree) == listed_addresses(scattered(4)) and is_sound(tree)
+  expect pieces_of(tree).map(piece => piece.stamp).sorted() == [11, 12, 13, 14] and last_stamp == 14
 }

@@ -10,7 +10,7 @@ import ./pieces { Piece, Tree }
 import ./storage { Storage }
 
 // It's unique so that it's never copied by accident, along with every element that it has stored.
-pub unique type PieceTable<T: Owned> { storage: Storage<T>, tree: Tree }
+pub unique type PieceTable<T: Owned> { storage: Storage<T>, tree: Tree, last_stamp: Size }
 
 // The sequence as it once was, or a slice of that. It holds pieces and no elements, so copying one
 // takes constant time, and it's read through the table that made it. `stored` is how many elements
@@ -21,7 +21,7 @@ pub fn PieceTable.new(take contents: List<T>) -> PieceTable<T> {
   var storage = Storage<T>.new()
   storage.append(contents)
   tree = pieces.span(0, storage.size)
-  PieceTable { storage, tree }
+  PieceTable { storage, tree, last_stamp: 0 }
 }
 
 pub fn PieceTable.size(self) -> Size { pieces.size_of(@tree) }
@@ -47,6 +47,15 @@ pub fn PieceTable.replace(edit self, start: Int, end: Int, take elements: List<T
   address = @storage.size
   @storage.append(elements)
   @tree = pieces.splice(@tree, start, end, pieces.span(address, @storage.size))
+}
+
+// Inserts the elements of a slice or a snapshot at a position. Nothing is stored or copied, and the
+// time that it takes depends on the number of pieces pasted.
+pub fn PieceTable.paste(edit self, at: Int, clip: Snapshot) {
+  require 0 <= at <= @size(), @covers(clip)
+
+  pasted = pieces.restamp(clip.tree, edit @last_stamp)
+  @tree = pieces.splice(@tree, at, at, pasted)
 }
 
 // Saves the sequence as it is now, in constant time.

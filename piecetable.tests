@@ -67,6 +67,15 @@ test "a slice outlives the elements' deletion" {
   expect table.list_of(word) == "world".bytes and table.list_of(word.slice(1, 3)) == "or".bytes
 }
 
+test "a slice can be moved and repeated without storing anything" {
+  var table = table_of("one two ")
+  clip = table.slice(0, 4)
+  table.delete(0, 4)
+  table.paste(4, clip)
+  table.paste(8, clip)
+  expect text_of(table) == "two one one " and table.storage.size == 8
+}
+
 test "a snapshot from a table that has stored more isn't covered" {
   short = table_of("ab")
   expect short.covers(short.snapshot()) and not short.covers(table_of("abc").snapshot())
@@ -81,6 +90,8 @@ type Misuse =
   | slice_past_end
   | restore_foreign
   | read_foreign
+  | paste_past_end
+  | paste_foreign
 
 fn commit(misuse: Misuse) {
   var table = table_of("abc")
@@ -93,6 +104,8 @@ fn commit(misuse: Misuse) {
     :replace_past_end => table.replace(3, 4, ['x'])
     :slice_past_end => _ = table.slice(1, 4)
     :restore_foreign => table.restore(foreign)
+    :paste_past_end => table.paste(4, table.snapshot())
+    :paste_foreign => table.paste(0, foreign)
     :read_foreign => _ = table.get_in(foreign, 0)
   }
 }

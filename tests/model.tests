@@ -12,6 +12,7 @@ type Step =
   | save
   | save_slice(u16, u16)
   | restore(u16)
+  | paste(u16, u16, u16, u8)
 
 // A snapshot, beside a copy of what the plain list held then.
 type Saved { snapshot: Snapshot, model: List<Int> }
@@ -31,7 +32,7 @@ fn Trial.range(self, one: u16, other: u16) -> (Int, Int) {
   (min(@position(one), @position(other)), max(@position(one), @position(other)))
 }
 
-// No two elements have the same value, so none can be mistaken for another.
+// No two stored elements have the same value, so none can be mistaken for another.
 fn Trial.new_values(edit self, count: Int) -> List<Int> {
   first = @next_value
   @next_value += count
@@ -67,6 +68,14 @@ fn Trial.take_step(edit self, step: Step) {
       saved = @saved[Int(pick) % @saved.size]
       @table.restore(saved.snapshot)
       @model = saved.model
+    }
+    :paste(pick, source, offset, count) => {
+      at = @position(pick)
+      saved = @saved[Int(source) % @saved.size]
+      start = Int(offset) % (saved.model.size + 1)
+      end = min(start + count, saved.model.size)
+      @table.paste(at, saved.snapshot.slice(start, end))
+      @model.replace_range(at, at, saved.model[start..end])
     }
   }
 }
@@ -104,7 +113,8 @@ fn random_step(edit rng: random.Rng) -> Step {
   match rng.below(1000) {
     0..=9 => :save
     10 => :restore(pick)
-    11..=599 => :insert(pick, count)
+    11..=59 => :paste(pick, u16(rng.below(100)), u16(rng.below(60_000)), u8(rng.below(40)))
+    60..=599 => :insert(pick, count)
     600..=899 => :delete(pick, count)
     else => :replace(pick, pick + u16(rng.below(2)), count)
   }
