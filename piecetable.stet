@@ -6,8 +6,12 @@
 
 pub module
 
+import ./changes
 import ./pieces { Piece, Tree }
 import ./storage { Storage }
+
+pub type Change = changes.Change
+pub type Span = changes.Span
 
 // It's unique so that it's never copied by accident, along with every element that it has stored.
 pub unique type PieceTable<T: Owned> { storage: Storage<T>, tree: Tree, last_stamp: Size }
@@ -135,4 +139,13 @@ pub fn Snapshot.slice(self, start: Int, end: Int) -> Snapshot {
   require 0 <= start <= end <= @size()
 
   Snapshot { tree: pieces.slice(@tree, start, end), stored: @stored }
+}
+
+// Reports the spans that differ between this snapshot and another of the same table, in order. It
+// looks only at pieces, so content that was deleted and put back is a change.
+//
+// To apply the report to a copy of this snapshot, take each change in turn, and replace the
+// `before.size()` elements at `after.start` with the other snapshot's elements at `after`.
+pub fn Snapshot.changes_to(self, other: Snapshot) -> List<Change> {
+  changes.between(@tree, other.tree)
 }

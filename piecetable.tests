@@ -81,6 +81,57 @@ test "a snapshot from a table that has stored more isn't covered" {
   expect short.covers(short.snapshot()) and not short.covers(table_of("abc").snapshot())
 }
 
+fn change(before: (Size, Size), after: (Size, Size)) -> Change {
+  Change {
+    before: Span { start: before.0, end: before.1 },
+    after: Span { start: after.0, end: after.1 },
+  }
+}
+
+test "a report gives each changed span's place in both snapshots" {
+  var table = table_of("the quick fox")
+  first = table.snapshot()
+  table.insert(10, copy "brown ".bytes)
+  table.delete(0, 4)
+  second = table.snapshot()
+  expect first.changes_to(second) == [change((0, 4), (0, 0)), change((10, 10), (6, 12))]
+  expect second.changes_to(first) == [change((0, 0), (0, 4)), change((6, 12), (10, 10))]
+  expect second.changes_to(second) == []
+}
+
+test "deleting and putting back identical content is a change, whether it's inserted or pasted" {
+  var table = table_of("abcd")
+  first = table.snapshot()
+  table.delete(1, 3)
+  if each(true, false) {
+    table.insert(1, copy "bc".bytes)
+  } else {
+    table.paste(1, first.slice(1, 3))
+  }
+
+  expect text_of(table) == "abcd"
+  expect first.changes_to(table.snapshot()) == [change((1, 3), (1, 3))]
+}
+
+test "inserting and then deleting is no change" {
+  var table = table_of("abcd")
+  first = table.snapshot()
+  table.insert(2, ['x'])
+  table.delete(2, 3)
+  expect first.changes_to(table.snapshot()) == []
+}
+
+test "a report applies even if another table's stamps have put shared pieces out of order" {
+  var one = table_of("ab"), other = table_of("ab")
+  whole = one.snapshot()
+  one.paste(0, whole.slice(0, 1))
+  one.paste(1, whole.slice(1, 2))
+  other.paste(0, whole.slice(0, 1))
+  other.paste(0, whole.slice(1, 2))
+  expect one.slice(0, 2).changes_to(other.slice(0, 2))
+    == [change((0, 0), (0, 1)), change((1, 2), (2, 2))]
+}
+
 type Misuse =
   | insert_before_start
   | insert_past_end

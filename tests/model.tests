@@ -1,5 +1,5 @@
 // Makes the same edits to a table and to a plain list, through the package's public calls alone.
-import piecetable { PieceTable, Snapshot }
+import piecetable { Change, PieceTable, Snapshot, Span }
 import random
 
 // A step's numbers are reduced to fit the sequence as it is then.
@@ -14,16 +14,21 @@ type Step =
   | restore(u16)
   | paste(u16, u16, u16, u8)
 
-// A snapshot, beside a copy of what the plain list held then.
-type Saved { snapshot: Snapshot, model: List<Int> }
+// The plain list numbers each element as it's inserted or pasted, to tell which ones are unchanged.
+data Entry { value: Int, serial: Int }
 
-type Trial { table: PieceTable<Int>, model: List<Int>, saved: List<Saved>, next_value: Int }
+fn values_of(entries: [Entry]) -> List<Int> { entries.map(entry => entry.value) }
+
+// A snapshot, beside a copy of what the plain list held then.
+type Saved { snapshot: Snapshot, model: List<Entry> }
+
+type Trial { table: PieceTable<Int>, model: List<Entry>, saved: List<Saved>, next_serial: Int }
 
 fn Trial.new(size: Int) -> Trial {
-  contents = List.filled_by(size, i => i)
-  table = PieceTable.new(contents)
+  contents = List.filled_by(size, i => Entry { value: i, serial: i })
+  table = PieceTable.new(values_of(contents))
   first = Saved { snapshot: table.snapshot(), model: contents }
-  Trial { table, model: contents, saved: [first], next_value: size }
+  Trial { table, model: contents, saved: [first], next_serial: size }
 }
 
 fn Trial.position(self, pick: u16) -> Int { Int(pick) % (@model.size + 1) }
@@ -33,10 +38,12 @@ fn Trial.range(self, one: u16, other: u16) -> (Int, Int) {
 }
 
 // No two stored elements have the same value, so none can be mistaken for another.
-fn Trial.new_values(edit self, count: Int) -> List<Int> {
-  first = @next_value
-  @next_value += count
-  List.filled_by(count, i => first + i)
+fn Trial.new_values(self, count: Int) -> List<Int> { List.filled_by(count, i => @next_serial + i) }
+
+fn Trial.replace_in_model(edit self, start: Int, end: Int, values: [Int]) {
+  entries = List.filled_by(values.size, i => Entry { value: values[i], serial: @next_serial + i })
+  @next_serial += values.size
+  @model.replace_range(start, end, entries)
 }
 
 fn Trial.take_step(edit self, step: Step) {
@@ -45,7 +52,7 @@ fn Trial.take_step(edit self, step: Step) {
       at = @position(pick)
       values = @new_values(count)
       @table.insert(at, values)
-      @model.replace_range(at, at, values)
+      @replace_in_model(at, at, values)
     }
     :delete(pick, count) => {
       start = @position(pick)
@@ -57,7 +64,7 @@ fn Trial.take_step(edit self, step: Step) {
       (start, end) = @range(one, other)
       values = @new_values(count)
       @table.replace(start, end, values)
-      @model.replace_range(start, end, values)
+      @replace_in_model(start, end, values)
     }
     :save => @saved.push(Saved { snapshot: @table.snapshot(), model: @model })
     :save_slice(one, other) => {
@@ -75,34 +82,81 @@ fn Trial.take_step(edit self, step: Step) {
       start = Int(offset) % (saved.model.size + 1)
       end = min(start + count, saved.model.size)
       @table.paste(at, saved.snapshot.slice(start, end))
-      @model.replace_range(at, at, saved.model[start..end])
+      @replace_in_model(at, at, values_of(saved.model[start..end]))
     }
   }
 }
 
 fn Trial.check_contents(self) {
-  expect @table.size() == @model.size and @table.list() == @model
+  expect @table.size() == @model.size and @table.list() == values_of(@model)
   expect @table.runs().all(run => not run.is_empty())
-  for position, value in @model { expect @table.get(position) == value }
+  for position, entry in @model { expect @table.get(position) == entry.value }
 }
 
 fn Trial.check_snapshots(self) {
   for saved in @saved {
-    (snapshot, size) = (saved.snapshot, saved.model.size)
-    expect snapshot.size() == size and @table.list_of(snapshot) == saved.model
-    expect @table.list_of(snapshot.slice(size / 3, size / 2)) == saved.model[size / 3..size / 2]
+    (snapshot, values, size) = (saved.snapshot, values_of(saved.model), saved.model.size)
+    expect snapshot.size() == size and @table.list_of(snapshot) == values
+    expect @table.list_of(snapshot.slice(size / 3, size / 2)) == values[size / 3..size / 2]
     for position in [-1, 0, size / 2, size - 1, size] {
-      expect @table.get_in(snapshot, position) == saved.model.get(position)
+      expect @table.get_in(snapshot, position) == values.get(position)
     }
   }
 }
 
-test "any series of edits reads back as it would from a plain list" (size: u8, steps: List<Step>) {
+// Each change is a longest stretch of elements that only one of the lists has.
+fn expected_changes(before: [Entry], after: [Entry]) -> List<Change> {
+  in_before = Set.of(before.map(entry => entry.serial))
+  in_after = Set.of(after.map(entry => entry.serial))
+  var changes = List<Change>(), i = 0, j = 0
+  while i <= before.size {
+    (first_i, first_j) = (i, j)
+    while i < before.size and not in_after.has(before[i].serial) { i += 1 }
+    while j < after.size and not in_before.has(after[j].serial) { j += 1 }
+    if i > first_i or j > first_j {
+      changes.push(Change {
+        before: Span { start: first_i, end: i },
+        after: Span { start: first_j, end: j },
+      })
+    }
+
+    i += 1
+    j += 1
+  }
+
+  changes
+}
+
+fn Trial.check_report(self, first: Saved, second: Saved) {
+  report = first.snapshot.changes_to(second.snapshot)
+  expect report == expected_changes(first.model, second.model)
+
+  var patched = values_of(first.model)
+  for change in report {
+    at = change.after.start
+    inserted = @table.list_of(second.snapshot.slice(at, change.after.end))
+    patched.replace_range(at, at + change.before.size(), inserted)
+  }
+
+  expect patched == values_of(second.model)
+}
+
+// Compares the sequence as it is now with every snapshot, in both directions.
+fn Trial.check_reports(self) {
+  now = Saved { snapshot: @table.snapshot(), model: @model }
+  for saved in @saved {
+    @check_report(saved, now)
+    @check_report(now, saved)
+  }
+}
+
+test "contents, snapshots and reports agree with a plain list" (size: u8, steps: List<Step>) {
   var trial = Trial.new(size)
   for step in steps {
     trial.take_step(step)
     trial.check_contents()
     trial.check_snapshots()
+    trial.check_reports()
   }
 }
 
@@ -120,7 +174,7 @@ fn random_step(edit rng: random.Rng) -> Step {
   }
 }
 
-test "a long series does too" {
+test "they do after a long series of edits too" {
   var rng = random.new(each(1..4)), trial = Trial.new(1500)
   for _ in 0..10 {
     for _ in 0..200 { trial.take_step(random_step(edit rng)) }
@@ -128,4 +182,5 @@ test "a long series does too" {
   }
 
   trial.check_snapshots()
+  trial.check_reports()
 }
