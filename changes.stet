@@ -3,7 +3,7 @@
 // An element is unchanged if both trees have its stamp and address. Edits never repeat or reorder
 // such elements, so there's nothing to search for: the changes are the gaps between them.
 
-import ./pieces { Piece, Tree }
+import ./pieces { Node, Piece, Tree }
 
 // The positions start..end.
 pub data Span { start: Size, end: Size } where start <= end
@@ -19,21 +19,68 @@ data Kept { before: Size, after: Size, size: Size }
 
 data PlacedPiece { position: Size, piece: Piece }
 
+data PlacedNode { position: Size, node: Frozen<Node> }
+
+// The parts of one tree that haven't been found in the other. A subtree that isn't found whole is
+// opened, which leaves its root's piece and two lower subtrees.
+type Side { subtrees: List<PlacedNode> = [], loose: List<PlacedPiece> = [] }
+
 pub fn between(before: Tree, after: Tree) -> List<Change> {
-  var kept = overlaps(by_address(before), by_address(after))
-  kept.sort_by_int(run => run.before)
+  kept = kept_runs(before, after).sorted_by(run => run.before)
   gaps(kept, pieces.size_of(before), pieces.size_of(after))
 }
 
-fn by_address(tree: Tree) -> List<PlacedPiece> {
-  var in_order = List<Piece>(), placed = List<PlacedPiece>(), position: Size = 0
-  pieces.collect(tree, edit in_order)
-  for piece in in_order {
-    placed.push(PlacedPiece { position, piece })
-    position += piece.size()
+// Snapshots share the nodes that no edit between them has touched. Those are matched first, from
+// the tallest down, so the work depends on the edits and not on all the pieces.
+fn kept_runs(before_tree: Tree, after_tree: Tree) -> List<Kept> {
+  var before = Side {}, after = Side {}, kept = List<Kept>()
+  before.add(before_tree, 0)
+  after.add(after_tree, 0)
+  for height in reverse 1..max(pieces.height_of(before_tree), pieces.height_of(after_tree)) + 1 {
+    match_subtrees(edit before, edit after, height, edit kept)
   }
 
-  placed.sorted_by(each => (each.piece.stamp, each.piece.start))
+  kept + overlaps(by_address(before.loose), by_address(after.loose))
+}
+
+// Keeps the subtrees of one height that both sides have, and opens the others of that height.
+fn match_subtrees(edit before: Side, edit after: Side, height: Int, edit kept: List<Kept>) {
+  var unmatched = Map<Piece, PlacedNode>()
+  for subtree in after.remove_level(height) { unmatched[subtree.node.piece] = subtree }
+
+  for subtree in before.remove_level(height) {
+    // `==` doesn't look inside a Frozen that both sides share.
+    if unmatched.get(subtree.node.piece) is some(twin) and twin.node == subtree.node {
+      kept.push(Kept { before: subtree.position, after: twin.position, size: subtree.node.size })
+      _ = unmatched.swap_remove(subtree.node.piece)
+    } else {
+      before.open(subtree)
+    }
+  }
+
+  for _, subtree in unmatched { after.open(subtree) }
+}
+
+fn Side.add(edit self, tree: Tree, position: Size) {
+  if tree is some(node) { @subtrees.push(PlacedNode { position, node }) }
+}
+
+fn Side.remove_level(edit self, height: Int) -> List<PlacedNode> {
+  level = @subtrees.filter(subtree => subtree.node.height == height)
+  @subtrees.retain(subtree => subtree.node.height != height)
+  level
+}
+
+fn Side.open(edit self, subtree: PlacedNode) {
+  node = subtree.node
+  position = subtree.position + pieces.size_of(node.left)
+  @add(node.left, subtree.position)
+  @loose.push(PlacedPiece { position, piece: node.piece })
+  @add(node.right, position + node.piece.size())
+}
+
+fn by_address(take loose: List<PlacedPiece>) -> List<PlacedPiece> {
+  loose.sorted_by(placed => (placed.piece.stamp, placed.piece.start))
 }
 
 // Finds the elements that two lists of pieces share. Both are sorted by stamp and address.

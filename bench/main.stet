@@ -35,7 +35,7 @@ fn measure(length: Size) {
     total += table.slice(start, start + table.size() / 2).size()
   })
 
-  time("compare across one edit", 100, i => total += history[i].changes_to(history[i + 1]).size)
+  time("compare across one edit", 10_000, i => total += history[i].changes_to(history[i + 1]).size)
   time(
     "compare across 1,000 edits",
     10,
