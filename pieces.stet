@@ -22,6 +22,19 @@ pub type Node {
   pub readonly left: Tree,
   pub readonly right: Tree,
 }
+  claim @size == size_of(@left) + @piece.size() + size_of(@right)
+  claim @height == max(height_of(@left), height_of(@right)) + 1
+  claim -1 <= height_of(@left) - height_of(@right) <= 1
+
+pub spec fn Piece.addresses(self) -> [Int] { range_list(@start, @end) }
+
+// The address of each of the tree's elements, in order. The claims below are in terms of this.
+pub spec fn addresses(tree: Tree) -> [Int] {
+  claim result.size == size_of(tree)
+
+  node = tree else return []
+  addresses(node.left) + node.piece.addresses() + addresses(node.right)
+}
 
 pub fn size_of(tree: Tree) -> Size { tree?.size else 0 }
 
@@ -29,12 +42,15 @@ pub fn height_of(tree: Tree) -> Size { tree?.height else 0 }
 
 // The elements at the addresses start..end, as one piece, or as none if the range is empty.
 pub fn span(start: Size, end: Size) -> Tree {
+  claim addresses(result) == range_list(start, end)
+
   if start < end { branch(none, Piece { stamp: 0, start, end }, none) } else { none }
 }
 
 // Returns the address of the element at a position.
 pub fn address_at(tree: Tree, position: Int) -> Size {
   require 0 <= position < size_of(tree)
+  claim result == addresses(tree)[position]
 
   node = tree else panic("an empty tree has no positions")
   offset = position - size_of(node.left)
@@ -49,6 +65,9 @@ pub fn address_at(tree: Tree, position: Int) -> Size {
 
 // Adds the tree's pieces to a list, in order.
 pub fn collect(tree: Tree, edit pieces: List<Piece>) {
+  claim pieces.flat_map(piece => piece.addresses())
+    == (old pieces).flat_map(piece => piece.addresses()) + addresses(tree)
+
   node = tree else return
   collect(node.left, edit pieces)
   pieces.push(node.piece)
@@ -58,6 +77,7 @@ pub fn collect(tree: Tree, edit pieces: List<Piece>) {
 // Returns the elements at the positions start..end.
 pub fn slice(tree: Tree, start: Int, end: Int) -> Tree {
   require 0 <= start <= end <= size_of(tree)
+  claim addresses(result) == addresses(tree)[start..end]
 
   if start == end { return none }
   if end - start == size_of(tree) { return tree }
@@ -81,6 +101,7 @@ pub fn slice(tree: Tree, start: Int, end: Int) -> Tree {
 // Replaces the elements at the positions start..end with those of `middle`.
 pub fn splice(tree: Tree, start: Int, end: Int, middle: Tree) -> Tree {
   require 0 <= start <= end <= size_of(tree)
+  claim addresses(result) == addresses(tree)[..start] + addresses(middle) + addresses(tree)[end..]
 
   node = tree else return middle
   piece_start = size_of(node.left)
@@ -98,6 +119,9 @@ pub fn splice(tree: Tree, start: Int, end: Int, middle: Tree) -> Tree {
 
 // Returns a tree of the same addresses, in which each piece has a new stamp.
 pub fn restamp(tree: Tree, edit last_stamp: Size) -> Tree {
+  claim addresses(result) == addresses(tree)
+  claim height_of(result) == height_of(tree)
+
   node = try tree
   last_stamp += 1
   piece = Piece { ..node.piece, stamp: last_stamp }
@@ -109,6 +133,8 @@ pub fn restamp(tree: Tree, edit last_stamp: Size) -> Tree {
 // Puts one tree after another. The pieces that meet are merged if they're neighbours in storage,
 // which keeps a run of typing in one piece.
 fn concat(left: Tree, right: Tree) -> Tree {
+  claim addresses(result) == addresses(left) + addresses(right)
+
   last = last_piece(left else return right)
   first = first_piece(right else return left)
   rest = slice(right, first.size(), size_of(right))
@@ -118,16 +144,27 @@ fn concat(left: Tree, right: Tree) -> Tree {
   join(slice(left, 0, size_of(left) - last.size()), merged, rest)
 }
 
-fn first_piece(node: Node) -> Piece {
+fn first_piece(node: Frozen<Node>) -> Piece {
+  claim result.size() <= node.size
+  claim result.addresses() == addresses(node)[..result.size()]
+
   if node.left is some(left) { first_piece(left) } else { node.piece }
 }
 
-fn last_piece(node: Node) -> Piece {
+fn last_piece(node: Frozen<Node>) -> Piece {
+  claim result.size() <= node.size
+  claim result.addresses() == addresses(node)[node.size - result.size()..]
+
   if node.right is some(right) { last_piece(right) } else { node.piece }
 }
 
 // Puts a piece between two trees of any heights.
 fn join(take left: Tree, piece: Piece, take right: Tree) -> Tree {
+  spec taller = max(height_of(old left), height_of(old right))
+
+  claim addresses(result) == addresses(old left) + piece.addresses() + addresses(old right)
+  claim taller <= height_of(result) <= taller + 1
+
   if left is some(tall) and tall.height > height_of(right) + 1 {
     rebalance(tall.left, tall.piece, join(tall.right, piece, right))
   } else if right is some(tall) and tall.height > height_of(left) + 1 {
@@ -139,6 +176,14 @@ fn join(take left: Tree, piece: Piece, take right: Tree) -> Tree {
 
 // Puts a piece between two trees whose heights differ by two at most.
 fn rebalance(take left: Tree, piece: Piece, take right: Tree) -> Tree {
+  spec taller = max(height_of(old left), height_of(old right))
+  spec lean = height_of(old left) - height_of(old right)
+
+  proved require -2 <= lean <= 2
+  claim addresses(result) == addresses(old left) + piece.addresses() + addresses(old right)
+  claim taller <= height_of(result) <= taller + 1
+  claim if -1 <= lean <= 1 { height_of(result) == taller + 1 }
+
   if left is some(tall) and tall.height > height_of(right) + 1 {
     if tall.right is some(inner) and inner.height > height_of(tall.left) {
       branch(
@@ -166,6 +211,10 @@ fn rebalance(take left: Tree, piece: Piece, take right: Tree) -> Tree {
 
 // Puts a piece between two trees whose heights differ by one at most.
 fn branch(take left: Tree, piece: Piece, take right: Tree) -> Tree {
+  proved require -1 <= height_of(left) - height_of(right) <= 1
+  claim addresses(result) == addresses(old left) + piece.addresses() + addresses(old right)
+  claim height_of(result) == max(height_of(old left), height_of(old right)) + 1
+
   size = size_of(left) + piece.size() + size_of(right)
   height = max(height_of(left), height_of(right)) + 1
   Frozen.of(Node { size, height, piece, left, right })
