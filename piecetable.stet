@@ -15,24 +15,35 @@ pub type Span = changes.Span
 
 // It's unique so that it's never copied by accident, along with every element that it has stored.
 pub unique type PieceTable<T: Owned> { storage: Storage<T>, tree: Tree, last_stamp: Size }
+  claim is_within(pieces.addresses(@tree), @storage.size)
+  // Storage is append-only.
+  claim every pub method { (old @storage.all).is_prefix_of(@storage.all) }
 
 // The sequence as it once was, or a slice of that. It holds pieces and no elements, so copying one
 // takes constant time, and it's read through the table that made it. `stored` is how many elements
 // that table had stored by then.
 pub type Snapshot { tree: Tree, stored: Size }
+  claim is_within(pieces.addresses(@tree), @stored)
 
 pub fn PieceTable.new(take contents: List<T>) -> PieceTable<T> {
+  claim identical(result.contents(), old contents)
+
   var storage = Storage<T>.new()
   storage.append(contents)
   tree = pieces.span(0, storage.size)
   PieceTable { storage, tree, last_stamp: 0 }
 }
 
-pub fn PieceTable.size(self) -> Size { pieces.size_of(@tree) }
+pub fn PieceTable.size(self) -> Size {
+  claim result == @contents().size
+
+  pieces.size_of(@tree)
+}
 
 // Inserts elements so that the first of them is at the position `at`.
 pub fn PieceTable.insert(edit self, at: Int, take elements: List<T>) {
   require 0 <= at <= @size()
+  claim identical(@contents(), spliced((old self).contents(), at, at, old elements))
 
   @replace(at, at, elements)
 }
@@ -40,6 +51,7 @@ pub fn PieceTable.insert(edit self, at: Int, take elements: List<T>) {
 // Deletes the elements at start..end. They keep occupying storage.
 pub fn PieceTable.delete(edit self, start: Int, end: Int) {
   require 0 <= start <= end <= @size()
+  claim identical(@contents(), spliced((old self).contents(), start, end, []))
 
   @replace(start, end, [])
 }
@@ -47,6 +59,7 @@ pub fn PieceTable.delete(edit self, start: Int, end: Int) {
 // Deletes the elements at start..end, and inserts others in their place.
 pub fn PieceTable.replace(edit self, start: Int, end: Int, take elements: List<T>) {
   require 0 <= start <= end <= @size()
+  claim identical(@contents(), spliced((old self).contents(), start, end, old elements))
 
   address = @storage.size
   @storage.append(elements)
@@ -57,17 +70,23 @@ pub fn PieceTable.replace(edit self, start: Int, end: Int, take elements: List<T
 // time that it takes depends on the number of pieces pasted.
 pub fn PieceTable.paste(edit self, at: Int, clip: Snapshot) {
   require 0 <= at <= @size(), @covers(clip)
+  claim identical(@contents(), spliced((old self).contents(), at, at, (old self).contents_of(clip)))
 
   pasted = pieces.restamp(clip.tree, edit @last_stamp)
   @tree = pieces.splice(@tree, at, at, pasted)
 }
 
 // Saves the sequence as it is now, in constant time.
-pub fn PieceTable.snapshot(self) -> Snapshot { Snapshot { tree: @tree, stored: @storage.size } }
+pub fn PieceTable.snapshot(self) -> Snapshot {
+  claim @covers(result) and identical(@contents_of(result), @contents())
+
+  Snapshot { tree: @tree, stored: @storage.size }
+}
 
 // Saves the elements that are now at start..end, without copying them.
 pub fn PieceTable.slice(self, start: Int, end: Int) -> Snapshot {
   require 0 <= start <= end <= @size()
+  claim @covers(result) and identical(@contents_of(result), @contents()[start..end])
 
   @snapshot().slice(start, end)
 }
@@ -76,24 +95,39 @@ pub fn PieceTable.slice(self, start: Int, end: Int) -> Snapshot {
 // valid, so this does both undo and redo.
 pub fn PieceTable.restore(edit self, snapshot: Snapshot) {
   require @covers(snapshot)
+  claim identical(@contents(), (old self).contents_of(snapshot))
 
   @tree = snapshot.tree
 }
 
 // Returns the element at a position without copying it, or none if there's no such position.
-pub fn PieceTable.get(self, position: Int) -> read T? { @get_in(@snapshot(), position) }
+pub fn PieceTable.get(self, position: Int) -> read T? {
+  claim identical(result, @contents().get(position))
+
+  @get_in(@snapshot(), position)
+}
 
 // Returns the sequence as runs of elements, in order, which are borrowed from storage. No run is
 // empty, and where one ends has no meaning.
-pub fn PieceTable.runs(self) -> List<[T]> { @runs_of(@snapshot()) }
+pub fn PieceTable.runs(self) -> List<[T]> {
+  claim identical(result.flat_map(run => run), @contents())
+  claim every run in result { run.size > 0 }
+
+  @runs_of(@snapshot())
+}
 
 // Returns a copy of the whole sequence.
-pub fn PieceTable.list<T: Owned + Copy>(self) -> List<T> { @list_of(@snapshot()) }
+pub fn PieceTable.list<T: Owned + Copy>(self) -> List<T> {
+  claim identical(result, @contents())
+
+  @list_of(@snapshot())
+}
 
 // Like `get`, for a snapshot or a slice.
 pub fn PieceTable.get_in(self, snapshot: Snapshot, position: Int) -> read T? {
   from self
   require @covers(snapshot)
+  claim identical(result, @contents_of(snapshot).get(position))
 
   if not 0 <= position < snapshot.size() { return none }
   @storage.at(pieces.address_at(snapshot.tree, position))
@@ -103,12 +137,38 @@ pub fn PieceTable.get_in(self, snapshot: Snapshot, position: Int) -> read T? {
 pub fn PieceTable.runs_of(self, snapshot: Snapshot) -> List<[T]> {
   from self
   require @covers(snapshot)
+  claim identical(result.flat_map(run => run), @contents_of(snapshot))
+  claim every run in result { run.size > 0 }
 
   var in_order = List<Piece>(), runs = List<[T]>()
   pieces.collect(snapshot.tree, edit in_order)
-  for piece in in_order {
+  spec all = pieces.addresses(snapshot.tree)
+  for index, piece in in_order {
+    spec done = in_order[..index].flat_map(each => each.addresses()).size
+
+    invariant done <= all.size
+    invariant identical(runs.flat_map(run => run), @contents_of(snapshot)[..done])
+    invariant every run in runs { run.size > 0 }
+
+    prove all
+      == in_order[..index].flat_map(each => each.addresses())
+        + piece.addresses()
+        + in_order[index + 1..].flat_map(each => each.addresses())
+    prove every i in done..done + piece.size() { all[i] == piece.start + i - done }
+    prove all[done + piece.size() - 1] == piece.end - 1
+    prove identical(
+      @contents_of(snapshot)[done..done + piece.size()],
+      @storage.all[piece.start..piece.end],
+    )
     var address = piece.start
     while address < piece.end {
+      invariant piece.start <= address <= piece.end
+      invariant identical(
+        runs.flat_map(run => run),
+        @contents_of(snapshot)[..done] + @storage.all[piece.start..address],
+      )
+      invariant every run in runs { run.size > 0 }
+
       run = @storage.first_run(address, piece.end)
       runs.push(run)
       address += run.size
@@ -121,6 +181,7 @@ pub fn PieceTable.runs_of(self, snapshot: Snapshot) -> List<[T]> {
 // Like `list`, for a snapshot or a slice.
 pub fn PieceTable.list_of<T: Owned + Copy>(self, snapshot: Snapshot) -> List<T> {
   require @covers(snapshot)
+  claim identical(result, @contents_of(snapshot))
 
   var elements = List<T>()
   elements.reserve_exact(snapshot.size())
@@ -148,4 +209,35 @@ pub fn Snapshot.slice(self, start: Int, end: Int) -> Snapshot {
 // `before.size()` elements at `after.start` with the other snapshot's elements at `after`.
 pub fn Snapshot.changes_to(self, other: Snapshot) -> List<Change> {
   changes.between(@tree, other.tree)
+}
+
+// The claims above are written in terms of these definitions, which are never compiled.
+
+// The sequence, as a plain list.
+pub spec fn PieceTable.contents(self) -> [T] { look_up(@storage.all, pieces.addresses(@tree)) }
+
+// A snapshot's elements, as a plain list.
+pub spec fn PieceTable.contents_of(self, snapshot: Snapshot) -> [T] {
+  require @covers(snapshot)
+
+  look_up(@storage.all, pieces.addresses(snapshot.tree))
+}
+
+// A plain list, with its elements at start..end replaced.
+pub spec fn spliced<T: Exact>(list: [T], start: Int, end: Int, middle: [T]) -> [T] {
+  require 0 <= start <= end <= list.size
+
+  list[..start] + middle + list[end..]
+}
+
+spec fn look_up<T: Exact>(stored: [T], addresses: [Int]) -> [T] {
+  require is_within(addresses, stored.size)
+  claim result.size == addresses.size
+  claim every i in 0..addresses.size { identical(result[i], stored[addresses[i]]) }
+
+  addresses.map(address => stored[address])
+}
+
+spec fn is_within(addresses: [Int], stored: Int) -> Bool {
+  every i in 0..addresses.size { 0 <= addresses[i] < stored }
 }

@@ -13,14 +13,33 @@ pub type Storage<T: Owned> {
   blocks: List<Block<T>>,
   room: Size,  // How many more elements fit in the last block without moving it.
   pub readonly size: Size,
+  pub readonly all: ProofOnly<List<T>>,  // Every element, by its address. Only claims read this.
+}
+  claim @size == @all.size
+  claim start_of(@blocks, 0, @size) == 0
+  claim every index, block in @blocks {
+    block.start + block.elements.size == start_of(@blocks, index + 1, @size)
+      and block.start + block.elements.size <= @size
+      and identical(block.elements, @all[block.start..block.start + block.elements.size])
+  }
+
+spec fn start_of<T: Owned>(blocks: [Block<T>], index: Int, size: Int) -> Int {
+  if 0 <= index < blocks.size { blocks[index].start } else { size }
 }
 
-pub fn Storage.new() -> Storage<T> { Storage { blocks: [], room: 0, size: 0 } }
+pub fn Storage.new() -> Storage<T> {
+  claim result.size == 0
+
+  Storage { blocks: [], room: 0, size: 0, all: proof_only([]) }
+}
 
 // Stores the elements at the next addresses.
 pub fn Storage.append(edit self, take elements: List<T>) {
+  claim identical(@all, old @all + old elements)
+
   count = elements.size
   if count == 0 { return }
+  @all = proof_only(@all + elements)
 
   if count <= @room {
     @blocks[@blocks.size - 1].elements.append(elements)
@@ -36,6 +55,7 @@ pub fn Storage.append(edit self, take elements: List<T>) {
 
 pub fn Storage.at(self, address: Int) -> read T {
   require 0 <= address < @size
+  claim identical(result, @all[address])
 
   block = @blocks[@block_index(address)]
   block.elements[address - block.start]
@@ -44,6 +64,8 @@ pub fn Storage.at(self, address: Int) -> read T {
 // Returns the first of the elements in start..end, and as many more as are in the same block.
 pub fn Storage.first_run(self, start: Int, end: Int) -> [T] {
   require 0 <= start < end <= @size
+  claim 0 < result.size <= end - start
+  claim identical(result, @all[start..start + result.size])
 
   block = @blocks[@block_index(start)]
   block.elements[start - block.start..min(end - block.start, block.elements.size)]
