@@ -3,7 +3,8 @@
 // An element is unchanged if both trees have its stamp and address. Edits never repeat or reorder
 // such elements, so there's nothing to search for: the changes are the gaps between them.
 
-import ./pieces { Node, Piece, Tree }
+import ./pieces { Node, Piece, Tree, addresses }
+import ./storage
 
 // The positions start..end.
 pub data Span { start: Size, end: Size } where start <= end
@@ -23,29 +24,41 @@ data PlacedNode { position: Size, node: Frozen<Node> }
 
 // The parts of one tree that haven't been found in the other. A subtree that isn't found whole is
 // opened, which leaves its root's piece and two lower subtrees.
-type Side { subtrees: List<PlacedNode> = [], loose: List<PlacedPiece> = [] }
+type Side { whole: ProofOnly<Tree>, subtrees: List<PlacedNode>, loose: List<PlacedPiece> }
+  claim every subtree in @subtrees { holds_at(@whole, subtree.position, addresses(subtree.node)) }
+  claim every placed in @loose { holds_at(@whole, placed.position, placed.piece.addresses()) }
 
 pub fn between(before: Tree, after: Tree) -> List<Change> {
+  claim is_report(addresses(before), addresses(after), result)
+
   kept = kept_runs(before, after).sorted_by(run => run.before)
-  gaps(kept, pieces.size_of(before), pieces.size_of(after))
+  gaps(kept, before, after)
 }
 
 // Snapshots share the nodes that no edit between them has touched. Those are matched first, from
 // the tallest down, so the work depends on the edits and not on all the pieces.
 fn kept_runs(before_tree: Tree, after_tree: Tree) -> List<Kept> {
-  var before = Side {}, after = Side {}, kept = List<Kept>()
-  before.add(before_tree, 0)
-  after.add(after_tree, 0)
+  claim every run in result { run.is_in(before_tree, after_tree) }
+
+  var before = Side.new(before_tree), after = Side.new(after_tree), kept = List<Kept>()
   for height in reverse 1..max(pieces.height_of(before_tree), pieces.height_of(after_tree)) + 1 {
-    match_subtrees(edit before, edit after, height, edit kept)
+    invariant before.whole == before_tree and after.whole == after_tree
+    invariant every run in kept { run.is_in(before_tree, after_tree) }
+
+    kept.append(match_subtrees(edit before, edit after, height))
   }
 
-  kept + overlaps(by_address(before.loose), by_address(after.loose))
+  before.sort_loose()
+  after.sort_loose()
+  kept + overlaps(before, after)
 }
 
-// Keeps the subtrees of one height that both sides have, and opens the others of that height.
-fn match_subtrees(edit before: Side, edit after: Side, height: Int, edit kept: List<Kept>) {
-  var unmatched = Map<Piece, PlacedNode>()
+// Returns the subtrees of one height that both sides have, and opens the others of that height.
+fn match_subtrees(edit before: Side, edit after: Side, height: Int) -> List<Kept> {
+  claim before.whole == old before.whole and after.whole == old after.whole
+  claim every run in result { run.is_in(before.whole, after.whole) }
+
+  var unmatched = Map<Piece, PlacedNode>(), kept = List<Kept>()
   for subtree in after.remove_level(height) { unmatched[subtree.node.piece] = subtree }
 
   for subtree in before.remove_level(height) {
@@ -59,19 +72,34 @@ fn match_subtrees(edit before: Side, edit after: Side, height: Int, edit kept: L
   }
 
   for _, subtree in unmatched { after.open(subtree) }
+  kept
+}
+
+fn Side.new(tree: Tree) -> Side {
+  claim result.whole == tree
+
+  var side = Side { whole: proof_only(tree), subtrees: [], loose: [] }
+  side.add(tree, 0)
+  side
 }
 
 fn Side.add(edit self, tree: Tree, position: Size) {
+  proved require holds_at(@whole, position, addresses(tree))
+
   if tree is some(node) { @subtrees.push(PlacedNode { position, node }) }
 }
 
 fn Side.remove_level(edit self, height: Int) -> List<PlacedNode> {
+  claim every subtree in result { holds_at(@whole, subtree.position, addresses(subtree.node)) }
+
   level = @subtrees.filter(subtree => subtree.node.height == height)
   @subtrees.retain(subtree => subtree.node.height != height)
   level
 }
 
 fn Side.open(edit self, subtree: PlacedNode) {
+  proved require holds_at(@whole, subtree.position, addresses(subtree.node))
+
   node = subtree.node
   position = subtree.position + pieces.size_of(node.left)
   @add(node.left, subtree.position)
@@ -79,16 +107,18 @@ fn Side.open(edit self, subtree: PlacedNode) {
   @add(node.right, position + node.piece.size())
 }
 
-fn by_address(take loose: List<PlacedPiece>) -> List<PlacedPiece> {
-  loose.sorted_by(placed => (placed.piece.stamp, placed.piece.start))
+fn Side.sort_loose(edit self) {
+  @loose.sort_by(placed => (placed.piece.stamp, placed.piece.start))
 }
 
-// Finds the elements that two lists of pieces share. Both are sorted by stamp and address.
-fn overlaps(before: [PlacedPiece], after: [PlacedPiece]) -> List<Kept> {
+// Finds the elements that the two sides' loose pieces share, once those are sorted.
+fn overlaps(before: Side, after: Side) -> List<Kept> {
+  claim every run in result { run.is_in(before.whole, after.whole) }
+
   var kept = List<Kept>(), i = 0, j = 0
-  while i < before.size and j < after.size {
-    if overlap(before[i], after[j]) is some(run) { kept.push(run) }
-    if ends_first(before[i].piece, after[j].piece) { i += 1 } else { j += 1 }
+  while i < before.loose.size and j < after.loose.size {
+    if overlap(before.loose[i], after.loose[j]) is some(run) { kept.push(run) }
+    if ends_first(before.loose[i].piece, after.loose[j].piece) { i += 1 } else { j += 1 }
   }
 
   kept
@@ -109,9 +139,14 @@ fn overlap(before: PlacedPiece, after: PlacedPiece) -> Kept? {
 fn ends_first(a: Piece, b: Piece) -> Bool { (a.stamp, a.end) < (b.stamp, b.end) }
 
 // Returns what lies between the kept runs, which are sorted by position.
-fn gaps(kept: [Kept], before_size: Size, after_size: Size) -> List<Change> {
+fn gaps(kept: [Kept], before: Tree, after: Tree) -> List<Change> {
+  proved require every run in kept { run.is_in(before, after) }
+  claim is_report(addresses(before), addresses(after), result)
+
   var changes = List<Change>(), before_at: Size = 0, after_at: Size = 0
   for run in kept {
+    invariant is_report_until(addresses(before), addresses(after), changes, before_at, after_at)
+
     // One table's runs are always in the same order on both sides. If another table's snapshot got
     // mixed in and they aren't, the run becomes part of a change, and the report still applies.
     if run.before < before_at or run.after < after_at { continue }
@@ -127,12 +162,124 @@ fn gaps(kept: [Kept], before_size: Size, after_size: Size) -> List<Change> {
 
   add_gap(
     edit changes,
-    Span { start: before_at, end: before_size },
-    Span { start: after_at, end: after_size },
+    Span { start: before_at, end: pieces.size_of(before) },
+    Span { start: after_at, end: pieces.size_of(after) },
   )
   changes
 }
 
 fn add_gap(edit changes: List<Change>, before: Span, after: Span) {
   if before.size() > 0 or after.size() > 0 { changes.push(Change { before, after }) }
+}
+
+// The claims above are written in terms of these definitions, which are never compiled.
+
+// The changes are in order and in range, and the two lists agree everywhere outside them.
+pub spec fn is_report<T: Exact>(before: [T], after: [T], changes: [Change]) -> Bool {
+  is_report_until(before, after, changes, before.size, after.size)
+}
+
+// The same, for a beginning of each list.
+pub spec fn is_report_until<T: Exact>(
+  before: [T],
+  after: [T],
+  changes: [Change],
+  before_end: Int,
+  after_end: Int,
+) -> Bool {
+  last = changes.last() else return agree(before, 0, before_end, after, 0, after_end)
+  agree(before, last.before.end, before_end, after, last.after.end, after_end)
+    and is_report_until(
+      before,
+      after,
+      changes[..changes.size - 1],
+      last.before.start,
+      last.after.start,
+    )
+}
+
+spec fn agree<T: Exact>(
+  a: [T],
+  a_start: Int,
+  a_end: Int,
+  b: [T],
+  b_start: Int,
+  b_end: Int,
+) -> Bool {
+  0 <= a_start <= a_end <= a.size
+    and 0 <= b_start <= b_end <= b.size
+    and identical(a[a_start..a_end], b[b_start..b_end])
+}
+
+spec fn Kept.is_in(self, before: Tree, after: Tree) -> Bool {
+  agree(addresses(before), @before, @before + @size, addresses(after), @after, @after + @size)
+}
+
+spec fn holds_at(tree: Tree, position: Int, part: [Int]) -> Bool {
+  agree(addresses(tree), position, position + part.size, part, 0, part.size)
+}
+
+// What a report says of each of its changes, and of the stretch before it.
+pub proof fn each_change<T: Exact>(
+  before: [T],
+  after: [T],
+  changes: [Change],
+  before_end: Int,
+  after_end: Int,
+  index: Int,
+) {
+  require is_report_until(before, after, changes, before_end, after_end), 0 <= index < changes.size
+  decreases changes.size
+  claim changes[index].before.end <= before.size and changes[index].after.end <= after.size
+  claim is_report_until(
+    before,
+    after,
+    changes[..index],
+    changes[index].before.start,
+    changes[index].after.start,
+  )
+
+  last = changes[changes.size - 1]
+  if index < changes.size - 1 {
+    each_change(
+      before,
+      after,
+      changes[..changes.size - 1],
+      last.before.start,
+      last.after.start,
+      index,
+    )
+  }
+}
+
+// A report on two lists of addresses is also one on the elements that are stored there.
+pub proof fn holds_for_elements<T: Exact>(
+  stored: [T],
+  before: [Int],
+  after: [Int],
+  changes: [Change],
+  before_end: Int,
+  after_end: Int,
+) {
+  require storage.is_within(before, stored.size), storage.is_within(after, stored.size)
+  require is_report_until(before, after, changes, before_end, after_end)
+  decreases changes.size
+  claim is_report_until(
+    storage.look_up(stored, before),
+    storage.look_up(stored, after),
+    changes,
+    before_end,
+    after_end,
+  )
+
+  if changes.last() is some(last) {
+    holds_for_elements(
+      stored,
+      before,
+      after,
+      changes[..changes.size - 1],
+      last.before.start,
+      last.after.start,
+    )
+  }
 }

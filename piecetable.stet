@@ -8,7 +8,7 @@ pub module
 
 import ./changes
 import ./pieces { Piece, Tree }
-import ./storage { Storage }
+import ./storage { Storage, is_within, look_up }
 
 pub type Change = changes.Change
 pub type Span = changes.Span
@@ -208,6 +208,8 @@ pub fn Snapshot.slice(self, start: Int, end: Int) -> Snapshot {
 // To apply the report to a copy of this snapshot, take each change in turn, and replace the
 // `before.size()` elements at `after.start` with the other snapshot's elements at `after`.
 pub fn Snapshot.changes_to(self, other: Snapshot) -> List<Change> {
+  claim @is_report_to(other, result)
+
   changes.between(@tree, other.tree)
 }
 
@@ -223,6 +225,11 @@ pub spec fn PieceTable.contents_of(self, snapshot: Snapshot) -> [T] {
   look_up(@storage.all, pieces.addresses(snapshot.tree))
 }
 
+// The two snapshots use the same stored elements everywhere outside the report's spans.
+pub spec fn Snapshot.is_report_to(self, other: Snapshot, report: [Change]) -> Bool {
+  changes.is_report(pieces.addresses(@tree), pieces.addresses(other.tree), report)
+}
+
 // A plain list, with its elements at start..end replaced.
 pub spec fn spliced<T: Exact>(list: [T], start: Int, end: Int, middle: [T]) -> [T] {
   require 0 <= start <= end <= list.size
@@ -230,14 +237,17 @@ pub spec fn spliced<T: Exact>(list: [T], start: Int, end: Int, middle: [T]) -> [
   list[..start] + middle + list[end..]
 }
 
-spec fn look_up<T: Exact>(stored: [T], addresses: [Int]) -> [T] {
-  require is_within(addresses, stored.size)
-  claim result.size == addresses.size
-  claim every i in 0..addresses.size { identical(result[i], stored[addresses[i]]) }
+// A report on two snapshots holds for the elements that a table reads for them.
+pub proof fn report_holds<T: Owned>(
+  table: PieceTable<T>,
+  first: Snapshot,
+  second: Snapshot,
+  report: [Change],
+) {
+  require table.covers(first), table.covers(second), first.is_report_to(second, report)
+  claim changes.is_report(table.contents_of(first), table.contents_of(second), report)
 
-  addresses.map(address => stored[address])
-}
-
-spec fn is_within(addresses: [Int], stored: Int) -> Bool {
-  every i in 0..addresses.size { 0 <= addresses[i] < stored }
+  before = pieces.addresses(first.tree)
+  after = pieces.addresses(second.tree)
+  changes.holds_for_elements(table.storage.all, before, after, report, before.size, after.size)
 }

@@ -74,3 +74,16 @@ pub fn Storage.first_run(self, start: Int, end: Int) -> [T] {
 fn Storage.block_index(self, address: Int) -> Int {
   @blocks.partition_point(block => block.start <= address) - 1
 }
+
+// The elements at some addresses.
+pub spec fn look_up<T: Exact>(stored: [T], addresses: [Int]) -> [T] {
+  require is_within(addresses, stored.size)
+  claim result.size == addresses.size
+  claim every i in 0..addresses.size { identical(result[i], stored[addresses[i]]) }
+
+  addresses.map(address => stored[address])
+}
+
+pub spec fn is_within(addresses: [Int], stored: Int) -> Bool {
+  every i in 0..addresses.size { 0 <= addresses[i] < stored }
+}
