@@ -17,7 +17,7 @@ pub type Span = changes.Span
 pub unique type PieceTable<T: Owned> { storage: Storage<T>, tree: Tree, last_stamp: Size }
   claim is_within(pieces.addresses(@tree), @storage.size)
   // Storage is append-only.
-  claim every pub method { (old @storage.all).is_prefix_of(@storage.all) }
+  claim every pub method { (old self).stored().is_prefix_of(@stored()) }
 
 // The sequence as it once was, or a slice of that. It holds pieces and no elements, so copying one
 // takes constant time, and it's read through the table that made it. `stored` is how many elements
@@ -215,14 +215,17 @@ pub fn Snapshot.changes_to(self, other: Snapshot) -> List<Change> {
 
 // The claims above are written in terms of these definitions, which are never compiled.
 
+// Every element that was ever stored, in that order.
+pub spec fn PieceTable.stored(self) -> [T] { @storage.all }
+
 // The sequence, as a plain list.
-pub spec fn PieceTable.contents(self) -> [T] { look_up(@storage.all, pieces.addresses(@tree)) }
+pub spec fn PieceTable.contents(self) -> [T] { look_up(@stored(), pieces.addresses(@tree)) }
 
 // A snapshot's elements, as a plain list.
 pub spec fn PieceTable.contents_of(self, snapshot: Snapshot) -> [T] {
   require @covers(snapshot)
 
-  look_up(@storage.all, pieces.addresses(snapshot.tree))
+  look_up(@stored(), pieces.addresses(snapshot.tree))
 }
 
 // The two snapshots use the same stored elements everywhere outside the report's spans.
@@ -249,5 +252,5 @@ pub proof fn report_holds<T: Owned>(
 
   before = pieces.addresses(first.tree)
   after = pieces.addresses(second.tree)
-  changes.holds_for_elements(table.storage.all, before, after, report, before.size, after.size)
+  changes.holds_for_elements(table.stored(), before, after, report, before.size, after.size)
 }

@@ -27,3 +27,72 @@ pub fn apply_report(table: PieceTable<Int>, first: Snapshot, second: Snapshot) -
 
   patched
 }
+
+pub type Edit =
+  | insert(Int, List<Int>)
+  | delete(Int, Int)
+  | replace(Int, Int, List<Int>)
+  | paste(Int, Snapshot)
+  | restore(Snapshot)
+
+// A snapshot reads the same after any series of edits.
+pub fn edit_after_snapshot(edit table: PieceTable<Int>, saved: Snapshot, edits: [Edit]) {
+  require table.covers(saved)
+  claim table.covers(saved) and table.contents_of(saved) == (old table).contents_of(saved)
+
+  spec stored = table.stored()
+  for next in edits {
+    invariant stored.is_prefix_of(table.stored())
+
+    match next {
+      :insert(at, elements) => table.insert(at, elements)
+      :delete(start, end) => table.delete(start, end)
+      :replace(start, end, elements) => table.replace(start, end, elements)
+      :paste(at, clip) => table.paste(at, clip)
+      :restore(snapshot) => table.restore(snapshot)
+    }
+  }
+}
+
+// Any series of edits reads back as it does from a List.
+pub fn edit_both(contents: [Int], edits: [Edit]) -> (List<Int>, List<Int>) {
+  claim result.0 == result.1
+
+  var table = PieceTable<Int>.new(contents), plain = copy contents
+  for next in edits {
+    invariant table.contents() == plain
+
+    match next {
+      :insert(at, elements) => {
+        table.insert(at, elements)
+        plain.replace_range(at, at, elements)
+      }
+      :delete(start, end) => {
+        table.delete(start, end)
+        plain.remove_range(start, end)
+      }
+      :replace(start, end, elements) => {
+        table.replace(start, end, elements)
+        plain.replace_range(start, end, elements)
+      }
+      :paste(at, clip) => {
+        plain.replace_range(at, at, table.list_of(clip))
+        table.paste(at, clip)
+      }
+      :restore(snapshot) => {
+        plain = table.list_of(snapshot)
+        table.restore(snapshot)
+      }
+    }
+  }
+
+  (table.list(), plain)
+}
+
+// A slice of a snapshot reads as that part of it.
+pub fn slice_snapshot(table: PieceTable<Int>, saved: Snapshot, start: Int, end: Int) -> List<Int> {
+  require table.covers(saved), 0 <= start <= end <= saved.size()
+  claim result == table.contents_of(saved)[start..end]
+
+  table.list_of(saved.slice(start, end))
+}
