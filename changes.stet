@@ -18,7 +18,7 @@ pub data Change { before: Span, after: Span }
 // A run of unchanged elements, and where it starts in each sequence.
 data Kept { before: Size, after: Size, size: Size }
 
-data PlacedPiece { position: Size, piece: Piece }
+data PlacedPiece { position: Size, piece: Piece } where Size.of(position + piece.size()) is not none
 
 data PlacedNode { position: Size, node: Frozen<Node> }
 

@@ -23,6 +23,7 @@ pub type Node {
   pub readonly right: Tree,
 }
   claim @size == size_of(@left) + @piece.size() + size_of(@right)
+  claim @height <= @size
   claim @height == max(height_of(@left), height_of(@right)) + 1
   claim -1 <= height_of(@left) - height_of(@right) <= 1
 
@@ -79,9 +80,9 @@ pub fn slice(tree: Tree, start: Int, end: Int) -> Tree {
   require 0 <= start <= end <= size_of(tree)
   claim addresses(result) == addresses(tree)[start..end]
 
+  node = try tree
   if start == end { return none }
-  if end - start == size_of(tree) { return tree }
-  node = tree else return none
+  if end - start == node.size { return tree }
   piece_start = size_of(node.left)
   piece_end = piece_start + node.piece.size()
   if end <= piece_start { return slice(node.left, start, end) }
@@ -215,7 +216,8 @@ fn branch(take left: Tree, piece: Piece, take right: Tree) -> Tree {
   claim addresses(result) == addresses(old left) + piece.addresses() + addresses(old right)
   claim height_of(result) == max(height_of(old left), height_of(old right)) + 1
 
-  size = size_of(left) + piece.size() + size_of(right)
+  size = Size.of(size_of(left) + piece.size() + size_of(right))
+    else panic("a sequence has 2^56 elements at most")
   height = max(height_of(left), height_of(right)) + 1
   Frozen.of(Node { size, height, piece, left, right })
 }

@@ -6,6 +6,8 @@
 
 pub module
 
+must only panic explicitly
+
 import ./changes
 import ./pieces { Piece, Tree }
 import ./storage { Storage, is_within, look_up }
@@ -162,6 +164,7 @@ pub fn PieceTable.runs_of(self, snapshot: Snapshot) -> List<[T]> {
     )
     var address = piece.start
     while address < piece.end {
+      decreases piece.end - address
       invariant piece.start <= address <= piece.end
       invariant identical(
         runs.flat_map(run => run),

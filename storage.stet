@@ -16,6 +16,7 @@ pub type Storage<T: Owned> {
   pub readonly all: ProofOnly<List<T>>,  // Every element, by its address. Only claims read this.
 }
   claim @size == @all.size
+  claim @room == 0 or @blocks.size > 0
   claim start_of(@blocks, 0, @size) == 0
   claim every index, block in @blocks {
     block.start + block.elements.size == start_of(@blocks, index + 1, @size)
@@ -50,7 +51,7 @@ pub fn Storage.append(edit self, take elements: List<T>) {
     @blocks.push(Block { start: @size, elements })
   }
 
-  @size += count
+  @size = Size.of(@size + count) else panic("storage holds 2^56 elements at most")
 }
 
 pub fn Storage.at(self, address: Int) -> read T {
