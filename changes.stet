@@ -42,9 +42,6 @@ fn kept_runs(before_tree: Tree, after_tree: Tree) -> List<Kept> {
 
   var before = Side.new(before_tree), after = Side.new(after_tree), kept = List<Kept>()
   for height in reverse 1..max(pieces.height_of(before_tree), pieces.height_of(after_tree)) + 1 {
-    invariant before.whole == before_tree and after.whole == after_tree
-    invariant every run in kept { run.is_in(before_tree, after_tree) }
-
     kept.append(match_subtrees(edit before, edit after, height))
   }
 

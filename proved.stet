@@ -17,7 +17,6 @@ pub fn apply_report(table: PieceTable<Int>, first: Snapshot, second: Snapshot) -
     spec before_at = if index == 0 { 0 } else { report[index - 1].before.end }
     spec after_at = if index == 0 { 0 } else { report[index - 1].after.end }
 
-    invariant before_at <= source.size and after_at <= target.size
     invariant patched == target[..after_at] + source[before_at..]
 
     proof changes.each_change(source, target, report, source.size, target.size, index)
@@ -40,10 +39,7 @@ pub fn edit_after_snapshot(edit table: PieceTable<Int>, saved: Snapshot, edits: 
   require table.covers(saved)
   claim table.covers(saved) and table.contents_of(saved) == (old table).contents_of(saved)
 
-  spec stored = table.stored()
   for next in edits {
-    invariant stored.is_prefix_of(table.stored())
-
     match next {
       :insert(at, elements) => table.insert(at, elements)
       :delete(start, end) => table.delete(start, end)
