@@ -29,6 +29,8 @@ pub type Node {
 
 pub spec fn Piece.addresses(self) -> [Int] { range_list(@start, @end) }
 
+pub spec fn addresses_of(pieces: [Piece]) -> [Int] { pieces.flat_map(piece => piece.addresses()) }
+
 // The address of each of the tree's elements, in order. The claims below are in terms of this.
 pub spec fn addresses(tree: Tree) -> [Int] {
   claim result.size == size_of(tree)
@@ -66,8 +68,7 @@ pub fn address_at(tree: Tree, position: Int) -> Size {
 
 // Adds the tree's pieces to a list, in order.
 pub fn collect(tree: Tree, edit pieces: List<Piece>) {
-  claim pieces.flat_map(piece => piece.addresses())
-    == (old pieces).flat_map(piece => piece.addresses()) + addresses(tree)
+  claim addresses_of(pieces) == addresses_of(old pieces) + addresses(tree)
 
   node = tree else return
   collect(node.left, edit pieces)

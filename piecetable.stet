@@ -9,7 +9,7 @@ pub module
 must only panic explicitly
 
 import ./changes
-import ./pieces { Piece, Tree }
+import ./pieces { Piece, Tree, addresses_of }
 import ./storage { Storage, is_within, look_up }
 
 pub type Change = changes.Change
@@ -144,38 +144,15 @@ pub fn PieceTable.runs_of(self, snapshot: Snapshot) -> List<[T]> {
 
   var in_order = List<Piece>(), runs = List<[T]>()
   pieces.collect(snapshot.tree, edit in_order)
-  spec all = pieces.addresses(snapshot.tree)
   for index, piece in in_order {
-    spec done = in_order[..index].flat_map(each => each.addresses()).size
-
-    invariant done <= all.size
-    invariant identical(runs.flat_map(run => run), @contents_of(snapshot)[..done])
+    invariant identical(
+      runs.flat_map(run => run),
+      look_up(@stored(), addresses_of(in_order[..index])),
+    )
     invariant every run in runs { run.size > 0 }
 
-    prove all
-      == in_order[..index].flat_map(each => each.addresses())
-        + piece.addresses()
-        + in_order[index + 1..].flat_map(each => each.addresses())
-    prove every i in done..done + piece.size() { all[i] == piece.start + i - done }
-    prove all[done + piece.size() - 1] == piece.end - 1
-    prove identical(
-      @contents_of(snapshot)[done..done + piece.size()],
-      @storage.all[piece.start..piece.end],
-    )
-    var address = piece.start
-    while address < piece.end {
-      decreases piece.end - address
-      invariant piece.start <= address <= piece.end
-      invariant identical(
-        runs.flat_map(run => run),
-        @contents_of(snapshot)[..done] + @storage.all[piece.start..address],
-      )
-      invariant every run in runs { run.size > 0 }
-
-      run = @storage.first_run(address, piece.end)
-      runs.push(run)
-      address += run.size
-    }
+    proof one_more_piece(@stored(), in_order, index)
+    @storage.add_runs(piece.start, piece.end, edit runs)
   }
 
   runs
@@ -256,4 +233,20 @@ pub proof fn report_holds<T: Owned>(
   before = pieces.addresses(first.tree)
   after = pieces.addresses(second.tree)
   changes.holds_for_elements(table.stored(), before, after, report, before.size, after.size)
+}
+
+// Reading one more piece adds the elements that are stored at its addresses.
+proof fn one_more_piece<T: Exact>(stored: [T], in_order: [Piece], index: Int) {
+  spec piece = in_order[index]
+  spec done = addresses_of(in_order[..index])
+  spec next = addresses_of(in_order[..index + 1])
+
+  require is_within(addresses_of(in_order), stored.size), 0 <= index < in_order.size
+
+  claim is_within(done, stored.size) and is_within(next, stored.size) and piece.end <= stored.size
+  claim identical(look_up(stored, next), look_up(stored, done) + stored[piece.start..piece.end])
+
+  prove addresses_of(in_order) == next + addresses_of(in_order[index + 1..])
+  prove next == done + piece.addresses()
+  prove next[next.size - 1] == piece.end - 1
 }

@@ -62,8 +62,29 @@ pub fn Storage.at(self, address: Int) -> read T {
   block.elements[address - block.start]
 }
 
+// Adds the elements at start..end to a list, as one run for each block that they're in.
+pub fn Storage.add_runs(self, start: Size, end: Size, edit runs: List<[T]>) {
+  spec earlier = (old runs).flat_map(run => run)
+
+  from self
+  require start <= end <= @size
+  claim identical(runs.flat_map(run => run), earlier + @all[start..end])
+  claim if (old runs).all(run => run.size > 0) { runs.all(run => run.size > 0) }
+
+  var address = start
+  while address < end {
+    decreases end - address
+    invariant start <= address <= end
+    invariant identical(runs.flat_map(run => run), earlier + @all[start..address])
+
+    run = @first_run(address, end)
+    runs.push(run)
+    address += run.size
+  }
+}
+
 // Returns the first of the elements in start..end, and as many more as are in the same block.
-pub fn Storage.first_run(self, start: Int, end: Int) -> [T] {
+fn Storage.first_run(self, start: Int, end: Int) -> [T] {
   require 0 <= start < end <= @size
   claim 0 < result.size <= end - start
   claim identical(result, @all[start..start + result.size])
