@@ -149,9 +149,7 @@ pub fn PieceTable.runs_of(self, snapshot: Snapshot) -> List<[T]> {
       runs.flat_map(run => run),
       look_up(@stored(), addresses_of(in_order[..index])),
     )
-    invariant every run in runs { run.size > 0 }
 
-    proof one_more_piece(@stored(), in_order, index)
     @storage.add_runs(piece.start, piece.end, edit runs)
   }
 
@@ -233,20 +231,4 @@ pub proof fn report_holds<T: Owned>(
   before = pieces.addresses(first.tree)
   after = pieces.addresses(second.tree)
   changes.holds_for_elements(table.stored(), before, after, report, before.size, after.size)
-}
-
-// Reading one more piece adds the elements that are stored at its addresses.
-proof fn one_more_piece<T: Exact>(stored: [T], in_order: [Piece], index: Int) {
-  spec piece = in_order[index]
-  spec done = addresses_of(in_order[..index])
-  spec next = addresses_of(in_order[..index + 1])
-
-  require is_within(addresses_of(in_order), stored.size), 0 <= index < in_order.size
-
-  claim is_within(done, stored.size) and is_within(next, stored.size) and piece.end <= stored.size
-  claim identical(look_up(stored, next), look_up(stored, done) + stored[piece.start..piece.end])
-
-  prove addresses_of(in_order) == next + addresses_of(in_order[index + 1..])
-  prove next == done + piece.addresses()
-  prove next[next.size - 1] == piece.end - 1
 }

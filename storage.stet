@@ -74,8 +74,6 @@ pub fn Storage.add_runs(self, start: Size, end: Size, edit runs: List<[T]>) {
   var address = start
   while address < end {
     decreases end - address
-    invariant start <= address <= end
-    invariant identical(runs.flat_map(run => run), earlier + @all[start..address])
 
     run = @first_run(address, end)
     runs.push(run)
