@@ -11,3 +11,9 @@
 4. Applying a change report to the first snapshot yields the second.
 5. A report names just what was deleted or inserted between its two snapshots, even if identical content was put back.
 6. An edit's cost depends on the number of pieces and the elements inserted, however long the sequence.
+
+## Other rules
+- A report's changes are never empty and never touch, so a delete and an insert at the same place are one change.
+- Elements that `restore` brings back are the same ones as before, so an edit that was undone isn't a change. Nor are elements that were inserted and deleted between the two snapshots.
+- A slice can be compared with any snapshot or slice of the same table. Its spans count from its own start.
+- A table can't be copied, since that would copy its elements. Snapshots can.
