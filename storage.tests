@@ -1,3 +1,5 @@
+import sim
+
 // Lengths on both sides of each point where an append starts a new block.
 table Length | count: Int {
   nothing    | 0
@@ -39,6 +41,31 @@ test "a block never outgrows the room that it started with" (lengths: List<Lengt
     if storage.blocks.size > limits.size { limits.push(max(length.count, block_room)) }
     for index, block in storage.blocks { expect block.elements.size <= limits[index] }
   }
+}
+
+// Appends, and checks that the only memory that this asks for is a new block's spare room. A block
+// can't move without asking for more.
+fn append_in_place(edit storage: Storage<Int>, count: Int) {
+  var elements = List<Int>()
+  elements.reserve_exact(max(count, 4))  // A list has room for four at least.
+  elements.grow_by(count, 0)
+  storage.blocks.reserve(1)
+
+  blocks = storage.blocks.size
+  allocated = sim.bytes_allocated(() => storage.append(elements.take()))
+  spare = if storage.blocks.size > blocks { max(block_room - max(count, 4), 0) } else { 0 }
+  expect allocated == 8 * spare
+}
+
+test "no append moves a block" (lengths: List<Length>) {
+  var storage = Storage<Int>.new()
+  for length in lengths { append_in_place(edit storage, length.count) }
+}
+
+test "a block stays in place while it's filled to its last element" {
+  var storage = Storage<Int>.new()
+  append_in_place(edit storage, each(Length.all).count)
+  for _ in 0..=2 * block_room { append_in_place(edit storage, 1) }
 }
 
 test "short appends share a block" {

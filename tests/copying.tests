@@ -1,0 +1,40 @@
+// No call copies the stored elements, not even to a larger allocation. Each element here is larger
+// than all that a call needs for its pieces, so a single copy would show.
+import piecetable { PieceTable }
+import sim
+
+const element_bytes = 1 << 14
+
+type Element = [u8; element_bytes]
+
+fn elements(count: Int) -> List<Element> { List.filled(count, [0; element_bytes]) }
+
+fn expect_no_copy(work: fn()) { expect sim.bytes_allocated(work) < element_bytes }
+
+test "a long list becomes storage as it is" {
+  var contents = elements(1024), more = elements(1024), table = PieceTable<Element>.new([])
+  expect_no_copy(() => table = PieceTable.new(contents.take()))
+  expect_no_copy(() => table.insert(5, more.take()))
+  expect table.size() == 2048
+}
+
+test "typing leaves the earlier elements where they are" {
+  var table = PieceTable.new(elements(1))
+  for at in 1..1024 {
+    var typed = elements(1)
+    expect_no_copy(() => table.insert(at, typed.take()))
+  }
+
+  expect table.size() == 1024
+}
+
+test "rearranging and reading copy no element" {
+  var table = PieceTable.new(elements(100)), first = table.snapshot()
+  expect_no_copy(() => first = table.snapshot())
+  expect_no_copy(() => table.delete(10, 20))
+  expect_no_copy(() => table.paste(50, first.slice(5, 95)))
+  expect_no_copy(() => table.restore(table.slice(1, 179)))
+  expect_no_copy(() => expect table.get(7) is not none and table.get_in(first, 7) is not none)
+  expect_no_copy(() => expect table.runs().size == 4 and table.runs_of(first).size == 1)
+  expect_no_copy(() => expect first.changes_to(table.snapshot()).size == 4)
+}
