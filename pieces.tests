@@ -71,6 +71,17 @@ test "every splice of a small tree is right, and balanced" {
   }
 }
 
+test "a splice cuts one piece in two at most" {
+  tree = scattered(each(0..13))
+  middle = scattered(each(0, 1), 1000)
+  most = pieces_of(tree).size + pieces_of(middle).size + 1
+  for end in 0..=size_of(tree) {
+    for start in 0..=end {
+      expect pieces_of(splice(tree, start, end, middle)).size <= most
+    }
+  }
+}
+
 test "pieces merge again, wherever in the tree they were parted" {
   tree = scattered(each(1..20))
   for at in 0..=size_of(tree) {

@@ -1,0 +1,105 @@
+// Holds the calls to the times in README.md. The test runner counts steps, so no result here
+// depends on the machine or its load.
+import piecetable { PieceTable }
+import runtime
+
+fn steps_so_far() -> Int {
+  runtime.read(:test_steps) else panic("a test counts its steps")
+}
+
+fn steps(work: fn()) -> Int {
+  start = steps_so_far()
+  work()
+  steps_so_far() - start
+}
+
+// A table of 2^levels pieces, each of `width` elements.
+fn fragmented(levels: Int, width: Int) -> PieceTable<u8> {
+  var table = PieceTable.new(List.filled(width, u8(0)))
+  for _ in 0..levels { table.paste(table.size(), table.snapshot()) }
+  table
+}
+
+// A call may take `fixed` steps, and `per_level` more each time that the pieces double. That's
+// about twice what it takes now. To visit every piece of the largest table takes over 100,000.
+table Call         | fixed: Int | per_level: Int {
+  insert_one       | 2000       | 500
+  insert_many      | 2000       | 500
+  delete_one       | 1000       | 500
+  delete_to_end    | 1000       | 500
+  replace_many     | 2000       | 700
+  paste_few        | 2000       | 500
+  snapshot         | 30         | 0
+  restore          | 30         | 0
+  size             | 30         | 0
+  slice            | 400        | 400
+  slice_snapshot   | 400        | 400
+  get              | 200        | 70
+  read_window      | 1000       | 70
+  compare_same     | 1000       | 200
+  compare_one_edit | 2000       | 2000
+}
+
+// Counts the steps of a call at a position, and undoes it.
+fn steps_of(call: Call, edit table: PieceTable<u8>, at: Int) -> Int {
+  first = table.snapshot()
+  size = first.size()
+  clip = first.slice(0, 3)
+  table.delete(at, at + 1)
+  edited = table.snapshot()
+  table.restore(first)
+  var many = List.filled(100, u8(1))
+
+  taken = steps(() => match call {
+    :insert_one => table.insert(at, [1])
+    :insert_many => table.insert(at, many.take())
+    :delete_one => table.delete(at, at + 1)
+    :delete_to_end => table.delete(at, size - 1)
+    :replace_many => table.replace(at / 2, at, many.take())
+    :paste_few => table.paste(at, clip)
+    :snapshot => _ = table.snapshot()
+    :restore => table.restore(edited)
+    :size => _ = table.size()
+    :slice => _ = table.slice(at / 2, at)
+    :slice_snapshot => _ = first.slice(at / 2, at)
+    :get => _ = table.get(at)
+    :read_window => _ = table.list_of(first.slice(max(at - 3, 0), at))
+    :compare_same => _ = first.changes_to(first)
+    :compare_one_edit => _ = first.changes_to(edited)
+  })
+
+  table.restore(first)
+  taken
+}
+
+test "a call's steps grow with the log of the pieces, and not with the sequence's length" {
+  levels = each(2, 8, 16)
+  var table = fragmented(levels, each(3, 30_000))
+  for call in Call.all {
+    for i in 0..=20 {
+      at = (table.size() - 1) * i / 20
+      expect steps_of(call, edit table, at) <= call.fixed + call.per_level * levels
+    }
+  }
+}
+
+test "comparing takes steps for each edit, and not for each piece that the snapshots share" {
+  var table = fragmented(16, 3)
+  first = table.snapshot()
+  edits = each(1, 10, 100)
+  for i in 1..=edits { table.insert(first.size() * i / (edits + 1), [1]) }
+  limit = edits * Call.compare_one_edit.per_level * 16
+  expect steps(() => expect first.changes_to(table.snapshot()).size == edits) <= limit
+}
+
+test "calls that visit every piece take a few steps for each" {
+  levels = each(4, 12)
+  var table = fragmented(levels, each(3, 30_000))
+  (first, pieces) = (table.snapshot(), 1 << levels)
+  expect steps(() => _ = table.runs()) <= 200 * pieces
+  expect steps(() => table.paste(0, first)) <= 300 * pieces
+
+  // Pasted pieces share no nodes with the ones that they were copied from.
+  pasted = table.slice(0, first.size())
+  expect steps(() => _ = first.changes_to(pasted)) <= (600 + 40 * levels) * pieces
+}
