@@ -3,6 +3,8 @@
 // Nodes are immutable. An edit builds new ones along the paths to what it changes and shares all
 // the others, so keeping the old tree costs little.
 
+import cost
+
 // The elements at the addresses start..end.
 //
 // A paste lets a sequence use an address twice, or in a new place, so each pasted piece gets a
@@ -39,6 +41,14 @@ pub spec fn addresses(tree: Tree) -> [Int] {
   addresses(node.left) + node.piece.addresses() + addresses(node.right)
 }
 
+pub spec fn piece_count(tree: Tree) -> Int {
+  // The tree is balanced, so its height is at most about twice the log of its pieces.
+  claim 1 << (height_of(tree) / 2) <= result + 1
+
+  node = tree else return 0
+  piece_count(node.left) + 1 + piece_count(node.right)
+}
+
 pub fn size_of(tree: Tree) -> Size { tree?.size else 0 }
 
 pub fn height_of(tree: Tree) -> Size { tree?.height else 0 }
@@ -46,6 +56,7 @@ pub fn height_of(tree: Tree) -> Size { tree?.height else 0 }
 // The elements at the addresses start..end, as one piece, or as none if the range is empty.
 pub fn span(start: Size, end: Size) -> Tree {
   claim addresses(result) == range_list(start, end)
+  claim height_of(result) <= 1
 
   if start < end { branch(none, Piece { stamp: 0, start, end }, none) } else { none }
 }
@@ -54,6 +65,7 @@ pub fn span(start: Size, end: Size) -> Tree {
 pub fn address_at(tree: Tree, position: Int) -> Size {
   require 0 <= position < size_of(tree)
   claim result == addresses(tree)[position]
+  claim cost.steps() <= height_of(tree)
 
   node = tree else panic("an empty tree has no positions")
   offset = position - size_of(node.left)
@@ -80,6 +92,15 @@ pub fn collect(tree: Tree, edit pieces: List<Piece>) {
 pub fn slice(tree: Tree, start: Int, end: Int) -> Tree {
   require 0 <= start <= end <= size_of(tree)
   claim addresses(result) == addresses(tree)[start..end]
+  claim height_of(result) <= height_of(tree)
+  claim cost.steps() <= 12 * height_of(tree)
+
+  // Along one edge, each join costs what it adds to the result's height.
+  claim if start == 0 or end == size_of(tree) {
+    cost.steps() <= 5 * height_of(tree) + height_of(result)
+  }
+
+  claim if start == end or end - start == size_of(tree) { cost.steps() == 0 }
 
   node = try tree
   if start == end { return none }
@@ -104,6 +125,8 @@ pub fn slice(tree: Tree, start: Int, end: Int) -> Tree {
 pub fn splice(tree: Tree, start: Int, end: Int, middle: Tree) -> Tree {
   require 0 <= start <= end <= size_of(tree)
   claim addresses(result) == addresses(tree)[..start] + addresses(middle) + addresses(tree)[end..]
+  claim height_of(result) <= height_of(tree) + height_of(middle) + 2
+  claim cost.steps() <= (height_of(tree) + 1) * (height_of(middle) + 1) * 60 + height_of(result)
 
   node = tree else return middle
   piece_start = size_of(node.left)
@@ -123,6 +146,7 @@ pub fn splice(tree: Tree, start: Int, end: Int, middle: Tree) -> Tree {
 pub fn restamp(tree: Tree, edit last_stamp: Size) -> Tree {
   claim addresses(result) == addresses(tree)
   claim height_of(result) == height_of(tree)
+  claim cost.steps() <= 2 * piece_count(tree)
 
   node = try tree
   last_stamp += 1
@@ -136,6 +160,8 @@ pub fn restamp(tree: Tree, edit last_stamp: Size) -> Tree {
 // which keeps a run of typing in one piece.
 fn concat(left: Tree, right: Tree) -> Tree {
   claim addresses(result) == addresses(left) + addresses(right)
+  claim height_of(result) <= max(height_of(left), height_of(right)) + 1
+  claim cost.steps() <= 20 * max(height_of(left), height_of(right))
 
   last = last_piece(left else return right)
   first = first_piece(right else return left)
@@ -149,6 +175,7 @@ fn concat(left: Tree, right: Tree) -> Tree {
 fn first_piece(node: Frozen<Node>) -> Piece {
   claim result.size() <= node.size
   claim result.addresses() == addresses(node)[..result.size()]
+  claim cost.steps() <= node.height
 
   if node.left is some(left) { first_piece(left) } else { node.piece }
 }
@@ -156,6 +183,7 @@ fn first_piece(node: Frozen<Node>) -> Piece {
 fn last_piece(node: Frozen<Node>) -> Piece {
   claim result.size() <= node.size
   claim result.addresses() == addresses(node)[node.size - result.size()..]
+  claim cost.steps() <= node.height
 
   if node.right is some(right) { last_piece(right) } else { node.piece }
 }
@@ -166,6 +194,7 @@ fn join(take left: Tree, piece: Piece, take right: Tree) -> Tree {
 
   claim addresses(result) == addresses(old left) + piece.addresses() + addresses(old right)
   claim taller <= height_of(result) <= taller + 1
+  claim cost.steps() <= (height_of(old left) - height_of(old right)).abs() + 1
 
   if left is some(tall) and tall.height > height_of(right) + 1 {
     rebalance(tall.left, tall.piece, join(tall.right, piece, right))

@@ -8,6 +8,7 @@ pub module
 
 must only panic explicitly
 
+import cost
 import ./changes
 import ./pieces { Piece, Tree, addresses_of }
 import ./storage { Storage, is_within, look_up }
@@ -38,6 +39,7 @@ pub fn PieceTable.new(take contents: List<T>) -> PieceTable<T> {
 
 pub fn PieceTable.size(self) -> Size {
   claim result == @contents().size
+  claim cost.steps() <= 0
 
   pieces.size_of(@tree)
 }
@@ -54,6 +56,7 @@ pub fn PieceTable.insert(edit self, at: Int, take elements: List<T>) {
 pub fn PieceTable.delete(edit self, start: Int, end: Int) {
   require 0 <= start <= end <= @size()
   claim identical(@contents(), spliced((old self).contents(), start, end, []))
+  claim cost.steps() <= 125 * (old self).depth()
 
   @replace(start, end, [])
 }
@@ -73,6 +76,7 @@ pub fn PieceTable.replace(edit self, start: Int, end: Int, take elements: List<T
 pub fn PieceTable.paste(edit self, at: Int, clip: Snapshot) {
   require 0 <= at <= @size(), @covers(clip)
   claim identical(@contents(), spliced((old self).contents(), at, at, (old self).contents_of(clip)))
+  claim cost.steps() <= 65 * (old self).depth() * clip.depth() + 2 * clip.piece_count()
 
   pasted = pieces.restamp(clip.tree, edit @last_stamp)
   @tree = pieces.splice(@tree, at, at, pasted)
@@ -81,6 +85,7 @@ pub fn PieceTable.paste(edit self, at: Int, clip: Snapshot) {
 // Saves the sequence as it is now, in constant time.
 pub fn PieceTable.snapshot(self) -> Snapshot {
   claim @covers(result) and identical(@contents_of(result), @contents())
+  claim cost.steps() <= 0
 
   Snapshot { tree: @tree, stored: @storage.size }
 }
@@ -89,6 +94,7 @@ pub fn PieceTable.snapshot(self) -> Snapshot {
 pub fn PieceTable.slice(self, start: Int, end: Int) -> Snapshot {
   require 0 <= start <= end <= @size()
   claim @covers(result) and identical(@contents_of(result), @contents()[start..end])
+  claim cost.steps() <= 12 * @depth()
 
   @snapshot().slice(start, end)
 }
@@ -98,6 +104,7 @@ pub fn PieceTable.slice(self, start: Int, end: Int) -> Snapshot {
 pub fn PieceTable.restore(edit self, snapshot: Snapshot) {
   require @covers(snapshot)
   claim identical(@contents(), (old self).contents_of(snapshot))
+  claim cost.steps() <= 0
 
   @tree = snapshot.tree
 }
@@ -105,6 +112,7 @@ pub fn PieceTable.restore(edit self, snapshot: Snapshot) {
 // Returns the element at a position without copying it, or none if there's no such position.
 pub fn PieceTable.get(self, position: Int) -> read T? {
   claim identical(result, @contents().get(position))
+  claim cost.steps() <= @depth() + 64
 
   @get_in(@snapshot(), position)
 }
@@ -130,6 +138,7 @@ pub fn PieceTable.get_in(self, snapshot: Snapshot, position: Int) -> read T? {
   from self
   require @covers(snapshot)
   claim identical(result, @contents_of(snapshot).get(position))
+  claim cost.steps() <= snapshot.depth() + 64
 
   if not 0 <= position < snapshot.size() { return none }
   @storage.at(pieces.address_at(snapshot.tree, position))
@@ -176,6 +185,7 @@ pub fn Snapshot.size(self) -> Size { pieces.size_of(@tree) }
 // Returns the part of this snapshot at start..end.
 pub fn Snapshot.slice(self, start: Int, end: Int) -> Snapshot {
   require 0 <= start <= end <= @size()
+  claim cost.steps() <= 12 * @depth()
 
   Snapshot { tree: pieces.slice(@tree, start, end), stored: @stored }
 }
@@ -205,6 +215,17 @@ pub spec fn PieceTable.contents_of(self, snapshot: Snapshot) -> [T] {
 
   look_up(@stored(), pieces.addresses(snapshot.tree))
 }
+
+pub spec fn Snapshot.piece_count(self) -> Int { pieces.piece_count(@tree) }
+
+// The levels in a snapshot's tree, which are at most about twice the log of its pieces.
+pub spec fn Snapshot.depth(self) -> Int {
+  claim 1 << ((result - 1) / 2) <= @piece_count() + 1
+
+  pieces.height_of(@tree) + 1
+}
+
+pub spec fn PieceTable.depth(self) -> Int { @snapshot().depth() }
 
 // The two snapshots use the same stored elements everywhere outside the report's spans.
 pub spec fn Snapshot.is_report_to(self, other: Snapshot, report: [Change]) -> Bool {

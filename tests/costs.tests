@@ -83,6 +83,11 @@ test "a call's steps grow with the log of the pieces, and not with the sequence'
   }
 }
 
+test "making a table takes no steps for its elements" {
+  var contents = List.filled(1_000_000, u8(0))
+  expect steps(() => expect PieceTable.new(contents.take()).size() == 1_000_000) <= 500
+}
+
 test "comparing takes steps for each edit, and not for each piece that the snapshots share" {
   var table = fragmented(16, 3)
   first = table.snapshot()
