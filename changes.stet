@@ -16,7 +16,7 @@ pub fn Span.size(self) -> Size { @end - @start }
 pub data Change { before: Span, after: Span }
 
 // A run of unchanged elements, and where it starts in each sequence.
-data Kept { before: Size, after: Size, size: Size }
+data Kept { before: Size, after: Size, size: Size } where size > 0
 
 data PlacedPiece { position: Size, piece: Piece } where Size.of(position + piece.size()) is not none
 
@@ -30,6 +30,7 @@ type Side { whole: ProofOnly<Tree>, subtrees: List<PlacedNode>, loose: List<Plac
 
 pub fn between(before: Tree, after: Tree) -> List<Change> {
   claim is_report(addresses(before), addresses(after), result)
+  claim is_tidy(result)
 
   kept = kept_runs(before, after).sorted_by(run => run.before)
   gaps(kept, before, after)
@@ -139,10 +140,15 @@ fn ends_first(a: Piece, b: Piece) -> Bool { (a.stamp, a.end) < (b.stamp, b.end) 
 fn gaps(kept: [Kept], before: Tree, after: Tree) -> List<Change> {
   proved require every run in kept { run.is_in(before, after) }
   claim is_report(addresses(before), addresses(after), result)
+  claim is_tidy(result)
 
   var changes = List<Change>(), before_at: Size = 0, after_at: Size = 0
   for run in kept {
     invariant is_report_until(addresses(before), addresses(after), changes, before_at, after_at)
+    invariant is_tidy(changes)
+    invariant if changes.last() is some(last) {
+      last.before.end < before_at and last.after.end < after_at
+    }
 
     // One table's runs are always in the same order on both sides. If another table's snapshot got
     // mixed in and they aren't, the run becomes part of a change, and the report still applies.
@@ -193,6 +199,15 @@ pub spec fn is_report_until<T: Exact>(
       last.before.start,
       last.after.start,
     )
+}
+
+// No change is empty, and there's an unchanged element between each one and the next.
+pub spec fn is_tidy(changes: [Change]) -> Bool {
+  (every change in changes { change.before.size() > 0 or change.after.size() > 0 })
+    and every i in 1..changes.size {
+      changes[i - 1].before.end < changes[i].before.start
+        and changes[i - 1].after.end < changes[i].after.start
+    }
 }
 
 spec fn agree<T: Exact>(

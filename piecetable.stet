@@ -197,6 +197,7 @@ pub fn Snapshot.slice(self, start: Int, end: Int) -> Snapshot {
 // `before.size()` elements at `after.start` with the other snapshot's elements at `after`.
 pub fn Snapshot.changes_to(self, other: Snapshot) -> List<Change> {
   claim @is_report_to(other, result)
+  claim changes.is_tidy(result)
 
   changes.between(@tree, other.tree)
 }
