@@ -3,7 +3,8 @@
 // An element is unchanged if both trees have its stamp and address. Edits never repeat or reorder
 // such elements, so there's nothing to search for: the changes are the gaps between them.
 
-import ./pieces { Node, Piece, Tree, addresses }
+import ./identity { Id, addresses_of }
+import ./pieces { Node, Piece, Tree, ids }
 import ./storage
 
 // The positions start..end.
@@ -25,11 +26,11 @@ data PlacedNode { position: Size, node: Frozen<Node> }
 // The parts of one tree that haven't been found in the other. A subtree that isn't found whole is
 // opened, which leaves its root's piece and two lower subtrees.
 type Side { whole: ProofOnly<Tree>, subtrees: List<PlacedNode>, loose: List<PlacedPiece> }
-  claim every subtree in @subtrees { holds_at(@whole, subtree.position, addresses(subtree.node)) }
-  claim every placed in @loose { holds_at(@whole, placed.position, placed.piece.addresses()) }
+  claim every subtree in @subtrees { holds_at(@whole, subtree.position, ids(subtree.node)) }
+  claim every placed in @loose { holds_at(@whole, placed.position, placed.piece.ids()) }
 
 pub fn between(before: Tree, after: Tree) -> List<Change> {
-  claim is_report(addresses(before), addresses(after), result)
+  claim is_report(ids(before), ids(after), result)
   claim is_tidy(result)
 
   kept = kept_runs(before, after).sorted_by(run => run.before)
@@ -82,13 +83,13 @@ fn Side.new(tree: Tree) -> Side {
 }
 
 fn Side.add(edit self, tree: Tree, position: Size) {
-  proved require holds_at(@whole, position, addresses(tree))
+  proved require holds_at(@whole, position, ids(tree))
 
   if tree is some(node) { @subtrees.push(PlacedNode { position, node }) }
 }
 
 fn Side.remove_level(edit self, height: Int) -> List<PlacedNode> {
-  claim every subtree in result { holds_at(@whole, subtree.position, addresses(subtree.node)) }
+  claim every subtree in result { holds_at(@whole, subtree.position, ids(subtree.node)) }
 
   level = @subtrees.filter(subtree => subtree.node.height == height)
   @subtrees.retain(subtree => subtree.node.height != height)
@@ -96,7 +97,7 @@ fn Side.remove_level(edit self, height: Int) -> List<PlacedNode> {
 }
 
 fn Side.open(edit self, subtree: PlacedNode) {
-  proved require holds_at(@whole, subtree.position, addresses(subtree.node))
+  proved require holds_at(@whole, subtree.position, ids(subtree.node))
 
   node = subtree.node
   position = subtree.position + pieces.size_of(node.left)
@@ -139,12 +140,12 @@ fn ends_first(a: Piece, b: Piece) -> Bool { (a.stamp, a.end) < (b.stamp, b.end) 
 // Returns what lies between the kept runs, which are sorted by position.
 fn gaps(kept: [Kept], before: Tree, after: Tree) -> List<Change> {
   proved require every run in kept { run.is_in(before, after) }
-  claim is_report(addresses(before), addresses(after), result)
+  claim is_report(ids(before), ids(after), result)
   claim is_tidy(result)
 
   var changes = List<Change>(), before_at: Size = 0, after_at: Size = 0
   for run in kept {
-    invariant is_report_until(addresses(before), addresses(after), changes, before_at, after_at)
+    invariant is_report_until(ids(before), ids(after), changes, before_at, after_at)
     invariant is_tidy(changes)
     invariant if changes.last() is some(last) {
       last.before.end < before_at and last.after.end < after_at
@@ -224,11 +225,11 @@ spec fn agree<T: Exact>(
 }
 
 spec fn Kept.is_in(self, before: Tree, after: Tree) -> Bool {
-  agree(addresses(before), @before, @before + @size, addresses(after), @after, @after + @size)
+  agree(ids(before), @before, @before + @size, ids(after), @after, @after + @size)
 }
 
-spec fn holds_at(tree: Tree, position: Int, part: [Int]) -> Bool {
-  agree(addresses(tree), position, position + part.size, part, 0, part.size)
+spec fn holds_at(tree: Tree, position: Int, part: [Id]) -> Bool {
+  agree(ids(tree), position, position + part.size, part, 0, part.size)
 }
 
 // What a report says of each of its changes, and of the stretch before it.
@@ -264,21 +265,22 @@ pub proof fn each_change<T: Exact>(
   }
 }
 
-// A report on two lists of addresses is also one on the elements that are stored there.
+// A report on two lists of ids is also one on the elements that are stored there.
 pub proof fn holds_for_elements<T: Exact>(
   stored: [T],
-  before: [Int],
-  after: [Int],
+  before: [Id],
+  after: [Id],
   changes: [Change],
   before_end: Int,
   after_end: Int,
 ) {
-  require storage.is_within(before, stored.size), storage.is_within(after, stored.size)
+  require storage.is_within(addresses_of(before), stored.size)
+  require storage.is_within(addresses_of(after), stored.size)
   require is_report_until(before, after, changes, before_end, after_end)
   decreases changes.size
   claim is_report_until(
-    storage.look_up(stored, before),
-    storage.look_up(stored, after),
+    storage.look_up(stored, addresses_of(before)),
+    storage.look_up(stored, addresses_of(after)),
     changes,
     before_end,
     after_end,

@@ -4,6 +4,7 @@
 // the others, so keeping the old tree costs little.
 
 import cost
+import ./identity { Id, addresses_of, id_range }
 
 // The elements at the addresses start..end.
 //
@@ -29,17 +30,19 @@ pub type Node {
   claim @height == max(height_of(@left), height_of(@right)) + 1
   claim -1 <= height_of(@left) - height_of(@right) <= 1
 
-pub spec fn Piece.addresses(self) -> [Int] { range_list(@start, @end) }
+pub spec fn Piece.ids(self) -> [Id] { id_range(@stamp, @start, @end) }
 
-pub spec fn addresses_of(pieces: [Piece]) -> [Int] { pieces.flat_map(piece => piece.addresses()) }
+pub spec fn ids_of(pieces: [Piece]) -> [Id] { pieces.flat_map(piece => piece.ids()) }
 
-// The address of each of the tree's elements, in order. The claims below are in terms of this.
-pub spec fn addresses(tree: Tree) -> [Int] {
+// The id of each of the tree's elements, in order. The claims below are in terms of this.
+pub spec fn ids(tree: Tree) -> [Id] {
   claim result.size == size_of(tree)
 
   node = tree else return []
-  addresses(node.left) + node.piece.addresses() + addresses(node.right)
+  ids(node.left) + node.piece.ids() + ids(node.right)
 }
+
+pub spec fn addresses(tree: Tree) -> [Int] { addresses_of(ids(tree)) }
 
 pub spec fn piece_count(tree: Tree) -> Int {
   // The tree is balanced, so its height is at most about twice the log of its pieces.
@@ -55,7 +58,7 @@ pub fn height_of(tree: Tree) -> Size { tree?.height else 0 }
 
 // The elements at the addresses start..end, as one piece, or as none if the range is empty.
 pub fn span(start: Size, end: Size) -> Tree {
-  claim addresses(result) == range_list(start, end)
+  claim ids(result) == id_range(0, start, end)
   claim height_of(result) <= 1
 
   if start < end { branch(none, Piece { stamp: 0, start, end }, none) } else { none }
@@ -64,7 +67,7 @@ pub fn span(start: Size, end: Size) -> Tree {
 // Returns the address of the element at a position.
 pub fn address_at(tree: Tree, position: Int) -> Size {
   require 0 <= position < size_of(tree)
-  claim result == addresses(tree)[position]
+  claim result == ids(tree)[position].address
   claim cost.steps() <= height_of(tree)
 
   node = tree else panic("an empty tree has no positions")
@@ -80,7 +83,7 @@ pub fn address_at(tree: Tree, position: Int) -> Size {
 
 // Adds the tree's pieces to a list, in order.
 pub fn collect(tree: Tree, edit pieces: List<Piece>) {
-  claim addresses_of(pieces) == addresses_of(old pieces) + addresses(tree)
+  claim ids_of(pieces) == ids_of(old pieces) + ids(tree)
 
   node = tree else return
   collect(node.left, edit pieces)
@@ -91,7 +94,7 @@ pub fn collect(tree: Tree, edit pieces: List<Piece>) {
 // Returns the elements at the positions start..end.
 pub fn slice(tree: Tree, start: Int, end: Int) -> Tree {
   require 0 <= start <= end <= size_of(tree)
-  claim addresses(result) == addresses(tree)[start..end]
+  claim ids(result) == ids(tree)[start..end]
   claim height_of(result) <= height_of(tree)
   claim cost.steps() <= 12 * height_of(tree)
 
@@ -124,7 +127,7 @@ pub fn slice(tree: Tree, start: Int, end: Int) -> Tree {
 // Replaces the elements at the positions start..end with those of `middle`.
 pub fn splice(tree: Tree, start: Int, end: Int, middle: Tree) -> Tree {
   require 0 <= start <= end <= size_of(tree)
-  claim addresses(result) == addresses(tree)[..start] + addresses(middle) + addresses(tree)[end..]
+  claim ids(result) == ids(tree)[..start] + ids(middle) + ids(tree)[end..]
   claim height_of(result) <= height_of(tree) + height_of(middle) + 2
   claim cost.steps() <= (height_of(tree) + 1) * (height_of(middle) + 1) * 60 + height_of(result)
 
@@ -159,7 +162,7 @@ pub fn restamp(tree: Tree, edit last_stamp: Size) -> Tree {
 // Puts one tree after another. The pieces that meet are merged if they're neighbours in storage,
 // which keeps a run of typing in one piece.
 fn concat(left: Tree, right: Tree) -> Tree {
-  claim addresses(result) == addresses(left) + addresses(right)
+  claim ids(result) == ids(left) + ids(right)
   claim height_of(result) <= max(height_of(left), height_of(right)) + 1
   claim cost.steps() <= 20 * max(height_of(left), height_of(right))
 
@@ -174,7 +177,7 @@ fn concat(left: Tree, right: Tree) -> Tree {
 
 fn first_piece(node: Frozen<Node>) -> Piece {
   claim result.size() <= node.size
-  claim result.addresses() == addresses(node)[..result.size()]
+  claim result.ids() == ids(node)[..result.size()]
   claim cost.steps() <= node.height
 
   if node.left is some(left) { first_piece(left) } else { node.piece }
@@ -182,7 +185,7 @@ fn first_piece(node: Frozen<Node>) -> Piece {
 
 fn last_piece(node: Frozen<Node>) -> Piece {
   claim result.size() <= node.size
-  claim result.addresses() == addresses(node)[node.size - result.size()..]
+  claim result.ids() == ids(node)[node.size - result.size()..]
   claim cost.steps() <= node.height
 
   if node.right is some(right) { last_piece(right) } else { node.piece }
@@ -192,7 +195,7 @@ fn last_piece(node: Frozen<Node>) -> Piece {
 fn join(take left: Tree, piece: Piece, take right: Tree) -> Tree {
   spec taller = max(height_of(old left), height_of(old right))
 
-  claim addresses(result) == addresses(old left) + piece.addresses() + addresses(old right)
+  claim ids(result) == ids(old left) + piece.ids() + ids(old right)
   claim taller <= height_of(result) <= taller + 1
   claim cost.steps() <= (height_of(old left) - height_of(old right)).abs() + 1
 
@@ -211,7 +214,7 @@ fn rebalance(take left: Tree, piece: Piece, take right: Tree) -> Tree {
   spec lean = height_of(old left) - height_of(old right)
 
   proved require -2 <= lean <= 2
-  claim addresses(result) == addresses(old left) + piece.addresses() + addresses(old right)
+  claim ids(result) == ids(old left) + piece.ids() + ids(old right)
   claim taller <= height_of(result) <= taller + 1
   claim if -1 <= lean <= 1 { height_of(result) == taller + 1 }
 
@@ -243,7 +246,7 @@ fn rebalance(take left: Tree, piece: Piece, take right: Tree) -> Tree {
 // Puts a piece between two trees whose heights differ by one at most.
 fn branch(take left: Tree, piece: Piece, take right: Tree) -> Tree {
   proved require -1 <= height_of(left) - height_of(right) <= 1
-  claim addresses(result) == addresses(old left) + piece.addresses() + addresses(old right)
+  claim ids(result) == ids(old left) + piece.ids() + ids(old right)
   claim height_of(result) == max(height_of(old left), height_of(old right)) + 1
 
   size = Size.of(size_of(left) + piece.size() + size_of(right))

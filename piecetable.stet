@@ -10,7 +10,8 @@ must only panic explicitly
 
 import cost
 import ./changes
-import ./pieces { Piece, Tree, addresses_of }
+import ./identity { addresses_of }
+import ./pieces { Piece, Tree, ids_of }
 import ./storage { Storage, is_within, look_up }
 
 pub type Change = changes.Change
@@ -156,9 +157,11 @@ pub fn PieceTable.runs_of(self, snapshot: Snapshot) -> List<[T]> {
   for index, piece in in_order {
     invariant identical(
       runs.flat_map(run => run),
-      look_up(@stored(), addresses_of(in_order[..index])),
+      look_up(@stored(), addresses_of(ids_of(in_order[..index]))),
     )
 
+    spec last = ids_of(in_order[..index]).size + piece.size() - 1
+    prove pieces.addresses(snapshot.tree)[last] == piece.end - 1
     @storage.add_runs(piece.start, piece.end, edit runs)
   }
 
@@ -230,7 +233,7 @@ pub spec fn PieceTable.depth(self) -> Int { @snapshot().depth() }
 
 // The two snapshots use the same stored elements everywhere outside the report's spans.
 pub spec fn Snapshot.is_report_to(self, other: Snapshot, report: [Change]) -> Bool {
-  changes.is_report(pieces.addresses(@tree), pieces.addresses(other.tree), report)
+  changes.is_report(pieces.ids(@tree), pieces.ids(other.tree), report)
 }
 
 // A plain list, with its elements at start..end replaced.
@@ -250,7 +253,7 @@ pub proof fn report_holds<T: Owned>(
   require table.covers(first), table.covers(second), first.is_report_to(second, report)
   claim changes.is_report(table.contents_of(first), table.contents_of(second), report)
 
-  before = pieces.addresses(first.tree)
-  after = pieces.addresses(second.tree)
+  before = pieces.ids(first.tree)
+  after = pieces.ids(second.tree)
   changes.holds_for_elements(table.stored(), before, after, report, before.size, after.size)
 }
