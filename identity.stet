@@ -12,3 +12,53 @@ pub spec fn id_range(stamp: Int, start: Int, end: Int) -> [Id] {
 }
 
 pub spec fn addresses_of(ids: [Id]) -> [Int] { ids.map(id => id.address) }
+
+pub spec fn has_no_repeats(ids: [Id]) -> Bool {
+  every i in 0..ids.size {
+    every j in 0..ids.size {
+      if ids[i] == ids[j] { i == j }
+    }
+  }
+}
+
+// The ids that both lists have are in the same order in each.
+pub spec fn in_same_order(a: [Id], b: [Id]) -> Bool {
+  every i in 0..a.size {
+    every j in 0..b.size {
+      if a[i] == b[j] {
+        every k in 0..a.size {
+          every l in 0..b.size {
+            if a[k] == b[l] { (i < k) == (j < l) }
+          }
+        }
+      }
+    }
+  }
+}
+
+// Two lists can be compared without searching for what moved or was repeated.
+pub spec fn are_aligned(a: [Id], b: [Id]) -> Bool {
+  has_no_repeats(a) and has_no_repeats(b) and in_same_order(a, b)
+}
+
+pub spec fn are_disjoint(a: [Id], b: [Id]) -> Bool {
+  every i in 0..a.size {
+    every j in 0..b.size { a[i] != b[j] }
+  }
+}
+
+pub proof fn aligned_both_ways(a: [Id], b: [Id]) {
+  claim are_aligned(a, b) == are_aligned(b, a)
+  claim if are_aligned(a, b) { are_aligned(a, a) and are_aligned(b, b) }
+}
+
+pub proof fn slice_is_aligned(a: [Id], b: [Id], start: Int, end: Int) {
+  require are_aligned(a, b), 0 <= start <= end <= b.size
+  claim are_aligned(a, b[start..end])
+}
+
+pub proof fn splice_is_aligned(a: [Id], b: [Id], start: Int, end: Int, middle: [Id]) {
+  require are_aligned(a, b), 0 <= start <= end <= b.size
+  require has_no_repeats(middle), are_disjoint(a, middle), are_disjoint(b, middle)
+  claim are_aligned(a, b[..start] + middle + b[end..])
+}

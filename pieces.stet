@@ -4,7 +4,7 @@
 // the others, so keeping the old tree costs little.
 
 import cost
-import ./identity { Id, addresses_of, id_range }
+import ./identity { Id, addresses_of, has_no_repeats, id_range }
 
 // The elements at the addresses start..end.
 //
@@ -148,6 +148,9 @@ pub fn splice(tree: Tree, start: Int, end: Int, middle: Tree) -> Tree {
 // Returns a tree of the same addresses, in which each piece has a new stamp.
 pub fn restamp(tree: Tree, edit last_stamp: Size) -> Tree {
   claim addresses(result) == addresses(tree)
+  claim last_stamp >= old last_stamp
+  claim every id in ids(result) { old last_stamp < id.stamp <= last_stamp }
+  claim has_no_repeats(ids(result))
   claim height_of(result) == height_of(tree)
   claim cost.steps() <= 2 * piece_count(tree)
 

@@ -10,9 +10,11 @@ must only panic explicitly
 
 import cost
 import ./changes
-import ./identity { addresses_of }
+import ./identity { addresses_of, are_aligned }
 import ./pieces { Piece, Tree, ids_of }
 import ./storage { Storage, is_within, look_up }
+
+pub type Id = identity.Id
 
 pub type Change = changes.Change
 pub type Span = changes.Span
@@ -22,6 +24,12 @@ pub unique type PieceTable<T: Owned> { storage: Storage<T>, tree: Tree, last_sta
   claim is_within(pieces.addresses(@tree), @storage.size)
   // Storage is append-only.
   claim every pub method { (old self).stored().is_prefix_of(@stored()) }
+  // Only `restore` brings an id back. So no edit repeats one, or puts two in a different order.
+  claim every pub method except [restore] {
+    every snapshot: Snapshot {
+      if (old self).is_aligned_with(snapshot) { @is_aligned_with(snapshot) }
+    }
+  }
 
 // The sequence as it once was, or a slice of that. It holds pieces and no elements, so copying one
 // takes constant time, and it's read through the table that made it. `stored` is how many elements
@@ -31,6 +39,7 @@ pub type Snapshot { tree: Tree, stored: Size }
 
 pub fn PieceTable.new(take contents: List<T>) -> PieceTable<T> {
   claim identical(result.contents(), old contents)
+  claim result.is_aligned_with(result.snapshot())
 
   var storage = Storage<T>.new()
   storage.append(contents)
@@ -49,6 +58,7 @@ pub fn PieceTable.size(self) -> Size {
 pub fn PieceTable.insert(edit self, at: Int, take elements: List<T>) {
   require 0 <= at <= @size()
   claim identical(@contents(), spliced((old self).contents(), at, at, old elements))
+  claim @is_edit_of(old self, at, at)
 
   @replace(at, at, elements)
 }
@@ -57,6 +67,7 @@ pub fn PieceTable.insert(edit self, at: Int, take elements: List<T>) {
 pub fn PieceTable.delete(edit self, start: Int, end: Int) {
   require 0 <= start <= end <= @size()
   claim identical(@contents(), spliced((old self).contents(), start, end, []))
+  claim @is_edit_of(old self, start, end)
   claim cost.steps() <= 125 * (old self).depth()
 
   @replace(start, end, [])
@@ -66,10 +77,12 @@ pub fn PieceTable.delete(edit self, start: Int, end: Int) {
 pub fn PieceTable.replace(edit self, start: Int, end: Int, take elements: List<T>) {
   require 0 <= start <= end <= @size()
   claim identical(@contents(), spliced((old self).contents(), start, end, old elements))
+  claim @is_edit_of(old self, start, end)
 
   address = @storage.size
   @storage.append(elements)
   @tree = pieces.splice(@tree, start, end, pieces.span(address, @storage.size))
+  proof edit_keeps_alignment(old self, self, start, end)
 }
 
 // Inserts the elements of a slice or a snapshot at a position. Nothing is stored or copied, and the
@@ -77,10 +90,12 @@ pub fn PieceTable.replace(edit self, start: Int, end: Int, take elements: List<T
 pub fn PieceTable.paste(edit self, at: Int, clip: Snapshot) {
   require 0 <= at <= @size(), @covers(clip)
   claim identical(@contents(), spliced((old self).contents(), at, at, (old self).contents_of(clip)))
+  claim @is_edit_of(old self, at, at)
   claim cost.steps() <= 65 * (old self).depth() * clip.depth() + 2 * clip.piece_count()
 
   pasted = pieces.restamp(clip.tree, edit @last_stamp)
   @tree = pieces.splice(@tree, at, at, pasted)
+  proof edit_keeps_alignment(old self, self, at, at)
 }
 
 // Saves the sequence as it is now, in constant time.
@@ -220,6 +235,37 @@ pub spec fn PieceTable.contents_of(self, snapshot: Snapshot) -> [T] {
   look_up(@stored(), pieces.addresses(snapshot.tree))
 }
 
+pub spec fn Snapshot.ids(self) -> [Id] { pieces.ids(@tree) }
+
+pub spec fn PieceTable.ids(self) -> [Id] { pieces.ids(@tree) }
+
+// True of every id that the table has given to an element so far.
+pub spec fn PieceTable.has_issued(self, id: Id) -> Bool {
+  id.address < @storage.size and id.stamp <= @last_stamp
+}
+
+// The earlier table's elements at start..end gave way to some with new ids, and the rest kept
+// theirs.
+pub spec fn PieceTable.is_edit_of(self, earlier: PieceTable<T>, start: Int, end: Int) -> Bool {
+  require 0 <= start <= end <= earlier.size()
+
+  added_end = end + @size() - earlier.size()
+  if added_end < start { return false }
+  added = @ids()[start..added_end]
+  @ids() == spliced(earlier.ids(), start, end, added)
+    and identity.has_no_repeats(added)
+    and (every id in added { @has_issued(id) and not earlier.has_issued(id) })
+    and @storage.size >= earlier.storage.size
+    and @last_stamp >= earlier.last_stamp
+}
+
+// True of each of the table's own snapshots, as proved.stet shows.
+pub spec fn PieceTable.is_aligned_with(self, snapshot: Snapshot) -> Bool {
+  are_aligned(snapshot.ids(), @ids())
+    and (every id in snapshot.ids() { @has_issued(id) })
+    and (every id in @ids() { @has_issued(id) })
+}
+
 pub spec fn Snapshot.piece_count(self) -> Int { pieces.piece_count(@tree) }
 
 // The levels in a snapshot's tree, which are at most about twice the log of its pieces.
@@ -256,4 +302,19 @@ pub proof fn report_holds<T: Owned>(
   before = pieces.ids(first.tree)
   after = pieces.ids(second.tree)
   changes.holds_for_elements(table.stored(), before, after, report, before.size, after.size)
+}
+
+proof fn edit_keeps_alignment<T: Owned>(
+  earlier: PieceTable<T>,
+  later: PieceTable<T>,
+  start: Int,
+  end: Int,
+) {
+  require 0 <= start <= end <= earlier.size(), later.is_edit_of(earlier, start, end)
+  claim every snapshot: Snapshot {
+    if earlier.is_aligned_with(snapshot) { later.is_aligned_with(snapshot) }
+  } by {
+    added = later.ids()[start..end + later.size() - earlier.size()]
+    identity.splice_is_aligned(snapshot.ids(), earlier.ids(), start, end, added)
+  }
 }

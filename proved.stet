@@ -2,6 +2,7 @@
 // function that makes those calls, and is only here for its proof.
 import cost
 import ./changes
+import ./identity { are_aligned }
 import ./piecetable { PieceTable, Snapshot }
 
 // Applies a report to a copy of the first snapshot, just as `changes_to` says to.
@@ -106,4 +107,42 @@ pub fn timed_replace(edit table: PieceTable<Int>, start: Int, end: Int, take ele
   claim cost.steps() <= 125 * (old table).depth() + (old elements).size
 
   table.replace(start, end, elements)
+}
+
+// Anything that a caller can do with one table. A snapshot is named by its place among those that
+// were saved.
+pub type Step =
+  | insert(Int, List<Int>)
+  | delete(Int, Int)
+  | replace(Int, Int, List<Int>)
+  | paste(Int, Size)
+  | restore(Size)
+  | save
+  | save_slice(Int, Int)
+  | slice_saved(Size, Int, Int)
+
+// A table, and all the snapshots and slices that have been taken from it.
+pub unique type History { table: PieceTable<Int>, pub readonly saved: List<Snapshot> }
+  claim @table.is_aligned_with(@table.snapshot())
+  claim every snapshot in @saved { @table.covers(snapshot) and @table.is_aligned_with(snapshot) }
+  // No snapshot has an id twice, and no two have their ids in different orders.
+  claim every one in @saved {
+    every other in @saved { are_aligned(one.ids(), other.ids()) }
+  }
+
+pub fn History.new(take contents: List<Int>) -> History {
+  History { table: PieceTable.new(contents), saved: [] }
+}
+
+pub fn History.take_step(edit self, step: Step) {
+  match step {
+    :insert(at, elements) => @table.insert(at, elements)
+    :delete(start, end) => @table.delete(start, end)
+    :replace(start, end, elements) => @table.replace(start, end, elements)
+    :paste(at, index) => @table.paste(at, @saved[index])
+    :restore(index) => @table.restore(@saved[index])
+    :save => @saved.push(@table.snapshot())
+    :save_slice(start, end) => @saved.push(@table.slice(start, end))
+    :slice_saved(index, start, end) => @saved.push(@saved[index].slice(start, end))
+  }
 }
