@@ -2,8 +2,11 @@
 //
 // An element is unchanged if both trees have its stamp and address. Edits never repeat or reorder
 // such elements, so there's nothing to search for: the changes are the gaps between them.
+// proved.stet shows that of the edits, and proofs/changes.stet that no such element is missed.
 
-import ./identity { Id, addresses_of }
+part proofs/changes
+
+import ./identity { Id, addresses_of, are_aligned, has_no_repeats }
 import ./pieces { Node, Piece, Tree, ids }
 import ./storage
 
@@ -32,35 +35,74 @@ type Side { whole: ProofOnly<Tree>, subtrees: List<PlacedNode>, loose: List<Plac
 pub fn between(before: Tree, after: Tree) -> List<Change> {
   claim is_report(ids(before), ids(after), result)
   claim is_tidy(result)
+  claim if are_aligned(ids(before), ids(after)) { is_exact(ids(before), ids(after), result) }
 
   kept = kept_runs(before, after).sorted_by(run => run.before)
+  proof if are_aligned(ids(before), ids(after)) { sorted_runs_ascend(kept, before, after) }
   gaps(kept, before, after)
 }
 
 // Snapshots share the nodes that no edit between them has touched. Those are matched first, from
 // the tallest down, so the work depends on the edits and not on all the pieces.
 fn kept_runs(before_tree: Tree, after_tree: Tree) -> List<Kept> {
+  spec are_distinct = has_no_repeats(ids(before_tree)) and has_no_repeats(ids(after_tree))
+
   claim every run in result { run.is_in(before_tree, after_tree) }
+  claim if are_distinct { is_complete(result, ids(before_tree), ids(after_tree)) }
 
   var before = Side.new(before_tree), after = Side.new(after_tree), kept = List<Kept>()
   for height in reverse 1..max(pieces.height_of(before_tree), pieces.height_of(after_tree)) + 1 {
+    invariant before.is_below(height) and after.is_below(height)
+    invariant if are_distinct { is_divided(before, after, kept) }
+
     kept.append(match_subtrees(edit before, edit after, height))
   }
 
   before.sort_loose()
   after.sort_loose()
-  kept + overlaps(before, after)
+  rest = overlaps(before, after)
+  proof if are_distinct {
+    sorted_loose_ascends(before)
+    sorted_loose_ascends(after)
+    runs_are_complete(before, after, kept, rest)
+  }
+
+  kept + rest
 }
 
 // Returns the subtrees of one height that both sides have, and opens the others of that height.
 fn match_subtrees(edit before: Side, edit after: Side, height: Int) -> List<Kept> {
   claim before.whole == old before.whole and after.whole == old after.whole
   claim every run in result { run.is_in(before.whole, after.whole) }
+  claim if (old before).is_below(height + 1) { before.is_below(height) }
+  claim if (old after).is_below(height + 1) { after.is_below(height) }
 
-  var unmatched = Map<Piece, PlacedNode>(), kept = List<Kept>()
-  for subtree in after.remove_level(height) { unmatched[subtree.node.piece] = subtree }
+  // What a side gives up is just what's in the runs.
+  claim every at: Int {
+    before.holders(at) + runs_before(result, at) == (old before).holders(at)
+  }
 
-  for subtree in before.remove_level(height) {
+  claim if (old after).is_distinct() {
+    every at: Int {
+      after.holders(at) + runs_after(result, at) == (old after).holders(at)
+    }
+  }
+
+  var unmatched = after.remove_level_by_piece(height), kept = List<Kept>()
+  level = before.remove_level(height)
+  for index, subtree in level {
+    invariant every at: Int {
+      before.holders(at) + runs_before(kept, at) + nodes_at(level[index..], at)
+        == (old before).holders(at)
+    }
+
+    invariant if (old after).is_distinct() {
+      every at: Int {
+        after.holders(at) + runs_after(kept, at) + nodes_at(unmatched.values(), at)
+          == (old after).holders(at)
+      }
+    }
+
     // `==` doesn't look inside a Frozen that both sides share.
     if unmatched.get(subtree.node.piece) is some(twin) and twin.node == subtree.node {
       kept.push(Kept { before: subtree.position, after: twin.position, size: subtree.node.size })
@@ -70,12 +112,23 @@ fn match_subtrees(edit before: Side, edit after: Side, height: Int) -> List<Kept
     }
   }
 
-  for _, subtree in unmatched { after.open(subtree) }
+  spec left_over = after
+  for _, subtree in unmatched {
+    invariant every at: Int {
+      after.holders(at) + _rest.entry_list().count(entry => entry.value.covers(at))
+        == left_over.holders(at) + nodes_at(unmatched.values(), at)
+    }
+
+    after.open(subtree)
+  }
+
   kept
 }
 
 fn Side.new(tree: Tree) -> Side {
   claim result.whole == tree
+  claim result.is_below(pieces.height_of(tree) + 1)
+  claim every at: Int { result.holders(at) == one_if(0 <= at < pieces.size_of(tree)) }
 
   var side = Side { whole: proof_only(tree), subtrees: [], loose: [] }
   side.add(tree, 0)
@@ -90,14 +143,50 @@ fn Side.add(edit self, tree: Tree, position: Size) {
 
 fn Side.remove_level(edit self, height: Int) -> List<PlacedNode> {
   claim every subtree in result { holds_at(@whole, subtree.position, ids(subtree.node)) }
+  claim every subtree in result { subtree.node.height == height }
+  claim if (old self).is_below(height + 1) { @is_below(height) }
+  claim every at: Int {
+    @holders(at) + nodes_at(result, at) == (old self).holders(at)
+  }
 
   level = @subtrees.filter(subtree => subtree.node.height == height)
   @subtrees.retain(subtree => subtree.node.height != height)
   level
 }
 
+// The same, keyed by the piece at each subtree's root.
+fn Side.remove_level_by_piece(edit self, height: Int) -> Map<Piece, PlacedNode> {
+  claim every _, subtree in result { holds_at(@whole, subtree.position, ids(subtree.node)) }
+  claim every _, subtree in result { subtree.node.height == height }
+  claim if (old self).is_below(height + 1) { @is_below(height) }
+  claim if (old self).is_distinct() {
+    every at: Int {
+      @holders(at) + nodes_at(result.values(), at) == (old self).holders(at)
+    }
+  }
+
+  var by_piece = Map<Piece, PlacedNode>()
+  level = @remove_level(height)
+  proof if (old self).is_distinct() { roots_differ(@whole, level) }
+  for index, subtree in level {
+    invariant if (old self).is_distinct() {
+      (every later in level[index..] { not by_piece.has(later.node.piece) }) and every at: Int {
+        nodes_at(by_piece.values(), at) == nodes_at(level[..index], at)
+      }
+    }
+
+    by_piece[subtree.node.piece] = subtree
+  }
+
+  by_piece
+}
+
 fn Side.open(edit self, subtree: PlacedNode) {
   proved require holds_at(@whole, subtree.position, ids(subtree.node))
+  claim if (old self).is_below(subtree.node.height) { @is_below(subtree.node.height) }
+  claim every at: Int {
+    @holders(at) == (old self).holders(at) + one_if(subtree.covers(at))
+  }
 
   node = subtree.node
   position = subtree.position + pieces.size_of(node.left)
@@ -107,15 +196,24 @@ fn Side.open(edit self, subtree: PlacedNode) {
 }
 
 fn Side.sort_loose(edit self) {
+  claim @loose.is_sorted_by(placed => (placed.piece.stamp, placed.piece.start))
+  claim every at: Int { @holders(at) == (old self).holders(at) }
+
   @loose.sort_by(placed => (placed.piece.stamp, placed.piece.start))
 }
 
 // Finds the elements that the two sides' loose pieces share, once those are sorted.
 fn overlaps(before: Side, after: Side) -> List<Kept> {
   claim every run in result { run.is_in(before.whole, after.whole) }
+  claim if can_merge(before, after) {
+    has_overlaps(result, before, after, before.loose.size, after.loose.size)
+  }
 
   var kept = List<Kept>(), i = 0, j = 0
   while i < before.loose.size and j < after.loose.size {
+    invariant if can_merge(before, after) { has_overlaps(kept, before, after, i, j) }
+
+    proof if can_merge(before, after) { merge_step(kept, before, after, i, j) }
     if overlap(before.loose[i], after.loose[j]) is some(run) { kept.push(run) }
     if ends_first(before.loose[i].piece, after.loose[j].piece) { i += 1 } else { j += 1 }
   }
@@ -139,20 +237,28 @@ fn ends_first(a: Piece, b: Piece) -> Bool { (a.stamp, a.end) < (b.stamp, b.end) 
 
 // Returns what lies between the kept runs, which are sorted by position.
 fn gaps(kept: [Kept], before: Tree, after: Tree) -> List<Change> {
+  spec is_full = is_ascending(kept) and pairs_all(kept, ids(before), ids(after))
+
   proved require every run in kept { run.is_in(before, after) }
   claim is_report(ids(before), ids(after), result)
   claim is_tidy(result)
+  claim if is_full { is_exact(ids(before), ids(after), result) }
 
   var changes = List<Change>(), before_at: Size = 0, after_at: Size = 0
-  for run in kept {
+  for index, run in kept {
     invariant is_report_until(ids(before), ids(after), changes, before_at, after_at)
     invariant is_tidy(changes)
     invariant if changes.last() is some(last) {
       last.before.end < before_at and last.after.end < after_at
     }
 
+    invariant if is_full {
+      is_exact(ids(before), ids(after), changes) and (before_at, after_at) == end_of(kept[..index])
+    }
+
     // One table's runs are always in the same order on both sides. If another table's snapshot got
     // mixed in and they aren't, the run becomes part of a change, and the report still applies.
+    prove if is_full { run.before >= before_at and run.after >= after_at }
     if run.before < before_at or run.after < after_at { continue }
 
     add_gap(
@@ -209,6 +315,21 @@ pub spec fn is_tidy(changes: [Change]) -> Bool {
       changes[i - 1].before.end < changes[i].before.start
         and changes[i - 1].after.end < changes[i].after.start
     }
+}
+
+// No change covers an id that both lists have.
+pub spec fn is_exact(before: [Id], after: [Id], changes: [Change]) -> Bool {
+  every change in changes { change.avoids_shared(before, after) }
+}
+
+pub spec fn Change.avoids_shared(self, before: [Id], after: [Id]) -> Bool {
+  every i in 0..before.size {
+    every j in 0..after.size {
+      if before[i] == after[j] {
+        not @before.start <= i < @before.end and not @after.start <= j < @after.end
+      }
+    }
+  }
 }
 
 spec fn agree<T: Exact>(

@@ -14,10 +14,11 @@ import ./identity { addresses_of, are_aligned }
 import ./pieces { Piece, Tree, ids_of }
 import ./storage { Storage, is_within, look_up }
 
-pub type Id = identity.Id
-
 pub type Change = changes.Change
 pub type Span = changes.Span
+
+// Only claims use this.
+pub type Id = identity.Id
 
 // It's unique so that it's never copied by accident, along with every element that it has stored.
 pub unique type PieceTable<T: Owned> { storage: Storage<T>, tree: Tree, last_stamp: Size }
@@ -216,6 +217,7 @@ pub fn Snapshot.slice(self, start: Int, end: Int) -> Snapshot {
 pub fn Snapshot.changes_to(self, other: Snapshot) -> List<Change> {
   claim @is_report_to(other, result)
   claim changes.is_tidy(result)
+  claim if are_aligned(@ids(), other.ids()) { changes.is_exact(@ids(), other.ids(), result) }
 
   changes.between(@tree, other.tree)
 }

@@ -3,7 +3,7 @@
 import cost
 import ./changes
 import ./identity { are_aligned }
-import ./piecetable { PieceTable, Snapshot }
+import ./piecetable { Change, PieceTable, Snapshot }
 
 // Applies a report to a copy of the first snapshot, just as `changes_to` says to.
 pub fn apply_report(table: PieceTable<Int>, first: Snapshot, second: Snapshot) -> List<Int> {
@@ -145,4 +145,13 @@ pub fn History.take_step(edit self, step: Step) {
     :save_slice(start, end) => @saved.push(@table.slice(start, end))
     :slice_saved(index, start, end) => @saved.push(@saved[index].slice(start, end))
   }
+}
+
+// After any steps, a report on any two snapshots covers all that only one of them has, and no more.
+pub fn History.compare(self, first: Size, second: Size) -> List<Change> {
+  require first < @saved.size, second < @saved.size
+  claim changes.is_report(@saved[first].ids(), @saved[second].ids(), result)
+  claim changes.is_exact(@saved[first].ids(), @saved[second].ids(), result)
+
+  @saved[first].changes_to(@saved[second])
 }
