@@ -332,6 +332,14 @@ pub spec fn Change.avoids_shared(self, before: [Id], after: [Id]) -> Bool {
   }
 }
 
+// The report says that start..end gave way to `count` elements, and nothing else.
+pub spec fn is_just(changes: [Change], start: Int, end: Int, count: Int) -> Bool {
+  if start == end and count == 0 { return changes.size == 0 }
+  changes.size == 1
+    and (changes[0].before.start, changes[0].before.end) == (start, end)
+    and (changes[0].after.start, changes[0].after.end) == (start, start + count)
+}
+
 spec fn agree<T: Exact>(
   a: [T],
   a_start: Int,

@@ -102,6 +102,7 @@ pub fn PieceTable.paste(edit self, at: Int, clip: Snapshot) {
 // Saves the sequence as it is now, in constant time.
 pub fn PieceTable.snapshot(self) -> Snapshot {
   claim @covers(result) and identical(@contents_of(result), @contents())
+  claim result.ids() == @ids()
   claim cost.steps() <= 0
 
   Snapshot { tree: @tree, stored: @storage.size }
@@ -111,6 +112,7 @@ pub fn PieceTable.snapshot(self) -> Snapshot {
 pub fn PieceTable.slice(self, start: Int, end: Int) -> Snapshot {
   require 0 <= start <= end <= @size()
   claim @covers(result) and identical(@contents_of(result), @contents()[start..end])
+  claim result.ids() == @ids()[start..end]
   claim cost.steps() <= 12 * @depth()
 
   @snapshot().slice(start, end)
@@ -121,6 +123,7 @@ pub fn PieceTable.slice(self, start: Int, end: Int) -> Snapshot {
 pub fn PieceTable.restore(edit self, snapshot: Snapshot) {
   require @covers(snapshot)
   claim identical(@contents(), (old self).contents_of(snapshot))
+  claim @ids() == snapshot.ids()
   claim cost.steps() <= 0
 
   @tree = snapshot.tree
@@ -204,6 +207,7 @@ pub fn Snapshot.size(self) -> Size { pieces.size_of(@tree) }
 // Returns the part of this snapshot at start..end.
 pub fn Snapshot.slice(self, start: Int, end: Int) -> Snapshot {
   require 0 <= start <= end <= @size()
+  claim result.ids() == @ids()[start..end]
   claim cost.steps() <= 12 * @depth()
 
   Snapshot { tree: pieces.slice(@tree, start, end), stored: @stored }

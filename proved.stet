@@ -155,3 +155,45 @@ pub fn History.compare(self, first: Size, second: Size) -> List<Change> {
 
   @saved[first].changes_to(@saved[second])
 }
+
+// The report across one edit is that edit, whatever came before it and whatever it puts back.
+pub fn History.report_replace(
+  edit self,
+  start: Int,
+  end: Int,
+  take elements: List<Int>,
+) -> List<Change> {
+  claim changes.is_just(result, start, end, (old elements).size)
+
+  first = @table.snapshot()
+  @table.replace(start, end, elements)
+  second = @table.snapshot()
+  report = first.changes_to(second)
+  proof changes.one_edit(first.ids(), second.ids(), report, start, end, (old elements).size)
+  report
+}
+
+pub fn History.report_paste(edit self, at: Int, clip: Snapshot) -> List<Change> {
+  claim changes.is_just(result, at, at, clip.size())
+
+  first = @table.snapshot()
+  @table.paste(at, clip)
+  second = @table.snapshot()
+  report = first.changes_to(second)
+  proof changes.one_edit(first.ids(), second.ids(), report, at, at, clip.size())
+  report
+}
+
+// An edit that's undone isn't a change.
+pub fn History.report_undo(edit self, step: Step) -> List<Change> {
+  claim result.size == 0
+
+  first = @table.snapshot()
+  @saved.push(first)
+  @take_step(step)
+  @table.restore(first)
+  second = @table.snapshot()
+  report = first.changes_to(second)
+  proof changes.one_edit(first.ids(), second.ids(), report, 0, 0, 0)
+  report
+}

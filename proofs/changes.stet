@@ -277,3 +277,59 @@ proof fn runs_are_complete(before: Side, after: Side, matched: [Kept], rest: [Ke
     matched_on_both_sides(matched, before.whole, after.whole, i, j)
   }
 }
+
+// Only one report on a single edit is both tidy and exact.
+pub proof fn one_edit(
+  before: [Id],
+  after: [Id],
+  changes: [Change],
+  start: Int,
+  end: Int,
+  count: Int,
+) {
+  require 0 <= start <= end <= before.size,
+    0 <= count,
+    after.size == before.size - (end - start) + count
+  require every i in 0..before.size {
+    every j in 0..after.size {
+      (before[i] == after[j]) == (i < start and j == i or i >= end and j == i - end + start + count)
+    }
+  }
+
+  require is_report(before, after, changes), is_tidy(changes), is_exact(before, after, changes)
+  claim is_just(changes, start, end, count)
+
+  prove every i in 0..start { before[i] == after[i] }
+  prove every i in end..before.size { before[i] == after[i - end + start + count] }
+
+  if changes.size == 0 {
+    if start < before.size { prove before[start] == after[start] }
+  } else {
+    first = changes[0]
+    each_change(before, after, changes, before.size, after.size, 0)
+    prove first.avoids_shared(before, after)
+    prove first.before.start == first.after.start
+    if first.before.start > start { prove before[start] == after[start] }
+    if first.before.start < start {
+      prove before[first.before.start] == after[first.before.start]
+    }
+
+    if start == end and count == 0 and first.before.start < before.size {
+      prove before[first.before.start] == after[first.before.start]
+    }
+
+    prove first.before.start == start
+    if first.before.end > end { prove before[end] == after[start + count] }
+    if first.after.end > start + count { prove before[end] == after[start + count] }
+    prove first.before.end <= end and first.after.end <= start + count
+    if changes.size > 1 {
+      second = changes[1]
+      each_change(before, after, changes, before.size, after.size, 1)
+      prove second.avoids_shared(before, after)
+      prove before[first.before.end] == after[first.after.end]
+      prove before[second.before.start - 1] == after[second.after.start - 1]
+    } else {
+      if first.before.end < before.size { prove before[first.before.end] == after[first.after.end] }
+    }
+  }
+}
