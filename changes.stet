@@ -91,6 +91,11 @@ fn match_subtrees(edit before: Side, edit after: Side, height: Int) -> List<Kept
   var unmatched = after.remove_level_by_piece(height), kept = List<Kept>()
   level = before.remove_level(height)
   for index, subtree in level {
+    // This saves the prover a long search.
+    invariant every _, twin in unmatched {
+      twin.node.height == height and holds_at(after.whole, twin.position, ids(twin.node))
+    }
+
     invariant every at: Int {
       before.holders(at) + runs_before(kept, at) + nodes_at(level[index..], at)
         == (old before).holders(at)
@@ -114,6 +119,8 @@ fn match_subtrees(edit before: Side, edit after: Side, height: Int) -> List<Kept
 
   spec left_over = after
   for _, subtree in unmatched {
+    // So does this.
+    invariant if left_over.is_below(height) { after.is_below(height) }
     invariant every at: Int {
       after.holders(at) + _rest.entry_list().count(entry => entry.value.covers(at))
         == left_over.holders(at) + nodes_at(unmatched.values(), at)
@@ -211,6 +218,7 @@ fn overlaps(before: Side, after: Side) -> List<Kept> {
 
   var kept = List<Kept>(), i = 0, j = 0
   while i < before.loose.size and j < after.loose.size {
+    // Each shared id is in one run so far, or is in pieces that neither index has passed.
     invariant if can_merge(before, after) { has_overlaps(kept, before, after, i, j) }
 
     proof if can_merge(before, after) { merge_step(kept, before, after, i, j) }
@@ -247,7 +255,6 @@ fn gaps(kept: [Kept], before: Tree, after: Tree) -> List<Change> {
   var changes = List<Change>(), before_at: Size = 0, after_at: Size = 0
   for index, run in kept {
     invariant is_report_until(ids(before), ids(after), changes, before_at, after_at)
-    invariant is_tidy(changes)
     invariant if changes.last() is some(last) {
       last.before.end < before_at and last.after.end < after_at
     }

@@ -40,25 +40,3 @@ pub spec fn in_same_order(a: [Id], b: [Id]) -> Bool {
 pub spec fn are_aligned(a: [Id], b: [Id]) -> Bool {
   has_no_repeats(a) and has_no_repeats(b) and in_same_order(a, b)
 }
-
-pub spec fn are_disjoint(a: [Id], b: [Id]) -> Bool {
-  every i in 0..a.size {
-    every j in 0..b.size { a[i] != b[j] }
-  }
-}
-
-pub proof fn aligned_both_ways(a: [Id], b: [Id]) {
-  claim are_aligned(a, b) == are_aligned(b, a)
-  claim if are_aligned(a, b) { are_aligned(a, a) and are_aligned(b, b) }
-}
-
-pub proof fn slice_is_aligned(a: [Id], b: [Id], start: Int, end: Int) {
-  require are_aligned(a, b), 0 <= start <= end <= b.size
-  claim are_aligned(a, b[start..end])
-}
-
-pub proof fn splice_is_aligned(a: [Id], b: [Id], start: Int, end: Int, middle: [Id]) {
-  require are_aligned(a, b), 0 <= start <= end <= b.size
-  require has_no_repeats(middle), are_disjoint(a, middle), are_disjoint(b, middle)
-  claim are_aligned(a, b[..start] + middle + b[end..])
-}

@@ -319,8 +319,5 @@ proof fn edit_keeps_alignment<T: Owned>(
   require 0 <= start <= end <= earlier.size(), later.is_edit_of(earlier, start, end)
   claim every snapshot: Snapshot {
     if earlier.is_aligned_with(snapshot) { later.is_aligned_with(snapshot) }
-  } by {
-    added = later.ids()[start..end + later.size() - earlier.size()]
-    identity.splice_is_aligned(snapshot.ids(), earlier.ids(), start, end, added)
   }
 }

@@ -72,8 +72,6 @@ proof fn two_runs_ascend(kept: [Kept], before: Tree, after: Tree, i: Int, j: Int
   claim kept[i].precedes(kept[j])
 
   (first, second) = (kept[i], kept[j])
-  prove runs_before(kept[..j], second.before) == 0
-  prove not first.covers_before(second.before)
   prove ids(before)[first.before + first.size - 1] == ids(after)[first.after + first.size - 1]
   prove ids(before)[second.before] == ids(after)[second.after]
 }
@@ -129,7 +127,6 @@ proof fn roots_differ(whole: Tree, level: [PlacedNode]) {
   } by {
     at = level[j].root_position()
     prove ids(whole)[level[i].root_position()] == level[i].node.piece.ids()[0]
-    prove ids(whole)[at] == level[j].node.piece.ids()[0]
     prove nodes_at(level[..j], at) == 0
     prove not level[i].covers(at)
   }
@@ -159,8 +156,6 @@ proof fn sorted_loose_ascends(side: Side) {
     covers_its_ids(side.whole, loose[i], at)
     covers_its_ids(side.whole, loose[j], at)
     prove pieces_at(loose, at) <= 1
-    prove pieces_at(loose[..j], at) == 0
-    prove not loose[i].covers(at)
   }
 }
 
@@ -197,20 +192,6 @@ spec fn has_overlaps(kept: [Kept], before: Side, after: Side, i: Int, j: Int) ->
 }
 
 // The piece that ends first shares nothing with the other side's later pieces, so it's done with.
-proof fn one_id_is_found(before: Side, after: Side, i: Int, j: Int, id: Id) {
-  require ids_ascend(before.loose), ids_ascend(after.loose)
-  require 0 <= i < before.loose.size, 0 <= j < after.loose.size
-
-  spec found = one_if(before.loose[i].has(id) and after.loose[j].has(id))
-  claim one_if(is_in_both(before, after, i, j, id))
-    == found
-      + if ends_first(before.loose[i].piece, after.loose[j].piece) {
-        one_if(is_in_both(before, after, i + 1, j, id))
-      } else {
-        one_if(is_in_both(before, after, i, j + 1, id))
-      }
-}
-
 proof fn merge_step(kept: [Kept], before: Side, after: Side, i: Int, j: Int) {
   require can_merge(before, after), has_overlaps(kept, before, after, i, j)
   require 0 <= i < before.loose.size, 0 <= j < after.loose.size
@@ -226,8 +207,6 @@ proof fn merge_step(kept: [Kept], before: Side, after: Side, i: Int, j: Int) {
       == runs_before(kept, at) + one_if(is_in_both(before, after, i, j, id))
   } by {
     covers_its_ids(before.whole, one, at)
-    one_id_is_found(before, after, i, j, id)
-    prove runs_before(more, at) == runs_before(kept, at) + one_if(one.has(id) and other.has(id))
   }
 }
 
@@ -246,11 +225,6 @@ proof fn matched_on_both_sides(matched: [Kept], before: Tree, after: Tree, i: In
   require has_no_repeats(ids(before)), every run in matched { run.is_in(before, after) }
   require 0 <= i < ids(before).size, 0 <= j < ids(after).size, ids(before)[i] == ids(after)[j]
   claim if runs_after(matched, j) > 0 { runs_before(matched, i) > 0 }
-
-  if matched.first_where(run => run.covers_after(j)) is some(run) {
-    prove ids(before)[run.before + j - run.after] == ids(after)[j]
-    prove run.covers_before(i)
-  }
 }
 
 proof fn runs_are_complete(before: Side, after: Side, matched: [Kept], rest: [Kept]) {
@@ -261,10 +235,6 @@ proof fn runs_are_complete(before: Side, after: Side, matched: [Kept], rest: [Ke
   claim is_complete(matched + rest, ids(before.whole), ids(after.whole))
 
   (first, second) = (ids(before.whole), ids(after.whole))
-  prove every i in 0..first.size {
-    runs_before(matched + rest, i)
-      == runs_before(matched, i) + one_if(is_in_both(before, after, 0, 0, first[i]))
-  }
 
   prove every i in 0..first.size { runs_before(matched + rest, i) <= 1 } by { loose_at(before, i) }
   prove every i in 0..first.size {
