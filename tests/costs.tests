@@ -108,3 +108,9 @@ test "calls that visit every piece take a few steps for each" {
   pasted = table.slice(0, first.size())
   expect steps(() => _ = first.changes_to(pasted)) <= (600 + 40 * levels) * pieces
 }
+
+test "reading a run searches storage's blocks, and doesn't visit each" {
+  var table = PieceTable<u8>.new([])
+  for _ in 0..2000 { table.insert(table.size(), List.filled(1024, u8(0))) }
+  expect steps(() => expect table.runs().size == 2000) <= 400 * 2000
+}
