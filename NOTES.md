@@ -11,6 +11,7 @@
 4. Applying a change report to the first snapshot yields the second.
 5. A report names just what was deleted or inserted between its two snapshots, even if identical content was put back.
 6. An edit's cost depends on the number of pieces and the elements inserted, however long the sequence.
+7. One table's snapshots never hold a stamp and address twice, and those that two snapshots share are in the same order in both. Rule 5 relies on this, so a call that moves elements has to give them new stamps, as `paste` does.
 
 ## Other rules
 - A report's changes are never empty and never touch, so a delete and an insert at the same place are one change.

@@ -41,7 +41,7 @@ Positions count from 0, and a range leaves out its end. As with a List, an edit 
 | `slice(start, end)` | Saves part of the sequence. A slice is a Snapshot too. | log p |
 | `size()` | Counts the elements. | constant |
 | `get(position)`, `get_in(snapshot, position)` | Borrow one element, or return none. | logarithmic |
-| `runs()`, `runs_of(snapshot)` | Borrow all the elements, as a list of `[T]`. To read a window, slice it first. | about one step for each run |
+| `runs()`, `runs_of(snapshot)` | Borrow all the elements, as a list of `[T]`. To read a window, slice it first. | a search of storage's blocks for each run |
 | `list()`, `list_of(snapshot)` | Copy the elements into a List. Only these need elements that can be copied. | the elements |
 
 | On a snapshot | What it does |
@@ -51,23 +51,48 @@ Positions count from 0, and a range leaves out its end. As with a List, an edit 
 
 To apply a report to a copy of the first snapshot, take each change in turn, and replace the `before.size()` elements at `after.start` with the second's elements at `after`. Content that was deleted and then inserted or pasted again counts as a change.
 
+The times leave out two things that earlier calls pay for: freeing the pieces that nothing refers to any more, and now and then doubling the list of storage's blocks, which moves no element.
+
 - **Use a snapshot only with the table that made it.** Another table either panics or reads the wrong elements.
 - **Deleted elements keep occupying storage** until the table is dropped. To reclaim it, start a new table from `list()`.
 
 The pieces are in a balanced tree whose nodes are shared between snapshots. Neighbours merge when they're next to each other in storage, so a run of typing is one piece. With half a million pieces, bench/main.stet measured 1 to 3 µs for an edit, whether the sequence had a million elements or a billion, and 6 µs to compare across one edit. Build it with `stet build bench/main.stet -o tmp/bench`.
 
 ## What's proved
+**Contents**
 - Any series of edits reads back as it would from a List, through `get`, `runs` and `list`.
 - A snapshot or a slice reads as the sequence did when it was taken, whatever edits follow.
 - No edit changes or removes a stored element.
-- Applying a report to the first snapshot yields the second, and the two are the same outside the reported spans.
-- The tree stays balanced.
-- No index or sum inside the package goes out of range.
 
-The proofs are checked for tables of Int, and the package's code never looks inside an element. proved.stet has the rules that span several calls. Positions, and the limit of 2^56 elements, are checked at run time.
+**Reports**
+- Applying a report to the first snapshot yields the second, and the two are the same outside the reported spans.
+- A report's changes are in order, are never empty and never touch.
+- For any two snapshots or slices of one table, after any series of calls, a report names just the elements that only one of them has. An element that's inserted or pasted is a new one, whatever its value, and the others stay the same ones through edits, slices and `restore`.
+- So the report across one `replace` or `paste` is just that edit, and across an edit that was undone it's empty.
+- One table's snapshots never hold the same element twice, or two elements in different orders, which is what comparing them relies on.
+
+**Steps.** The tree stays balanced, so its depth d is at most 2 log₂(p + 1) + 2. However long the sequence, a call takes no more steps than this:
+
+| Call | Steps |
+|-|-|
+| `insert`, `delete`, `replace` | 125 d, plus one for each element inserted |
+| `paste` | 65 d times the depth of what's pasted, plus two for each of its pieces |
+| `slice` | 12 d |
+| `get`, `get_in` | d + 64 |
+| `snapshot`, `restore`, a table's `size` | 0 |
+
+**Safety.** No index, size or position inside the package goes out of range.
+
+### Where the proofs stop
+- They're checked for tables of Int, and the package's code never looks inside an element. proved.stet has the rules that span several calls.
+- They're about calls that return. Positions, `covers`, and the limits of 2^56 elements and 2^56 pasted pieces are checked at run time, and panic.
+- Once a table has restored another table's snapshot, or when two tables' snapshots are compared, a report may name more than what changed.
+- A step is Stet's measure: roughly one turn of a loop, one recursive call or 16 bytes moved. So an element of more than 16 bytes takes more to insert. Steps leave out the two costs under Calls, and say nothing about where elements are in memory.
 
 ## What's only tested
-- A report names nothing but what was deleted or inserted. That's compared with a plain list that numbers its elements.
-- Neighbouring pieces merge.
-- Stored elements aren't copied. The tests edit elements that can't be copied, and check that no block of storage outgrows its room, which would move it.
-- The times above. test/large.stet makes 100,000 edits and reports on a sequence of 2^36 elements.
+- **Stored elements aren't copied or moved.** storage.tests and tests/copying.tests count the bytes that each call allocates. Another test edits elements that can't be copied, and test/no_copy.sh checks that a program can't copy a table.
+- **The times of `new`, `runs` and `changes_to`,** and of `list_of` on a short slice. tests/costs.tests holds the calls to a number of steps, on tables of up to 65,536 pieces. Comparing is only quick because Stet's `==` doesn't look inside a node that both sides share, and those tests fail if it does.
+- **How many pieces there are:** that an edit adds two at most, and that neighbours merge.
+- **Size.** test/large.stet makes 100,000 edits and reports on a sequence of 2^36 elements.
+
+tests/model.tests also runs generated edits beside a plain list, and compares the contents, snapshots and reports. The microseconds above were measured, and no test checks them.
