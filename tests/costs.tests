@@ -40,6 +40,8 @@ table Call         | fixed: Int | per_level: Int {
   compare_one_edit | 2000       | 2000
 }
 
+fn Call.limit(self, levels: Int) -> Int { @fixed + @per_level * levels }
+
 // Counts the steps of a call at a position, and undoes it.
 fn steps_of(call: Call, edit table: PieceTable<u8>, at: Int) -> Int {
   first = table.snapshot()
@@ -78,9 +80,38 @@ test "a call's steps grow with the log of the pieces, and not with the sequence'
   for call in Call.all {
     for i in 0..=20 {
       at = (table.size() - 1) * i / 20
-      expect steps_of(call, edit table, at) <= call.fixed + call.per_level * levels
+      expect steps_of(call, edit table, at) <= call.limit(levels)
     }
   }
+}
+
+// Lengths on both sides of a block's room in storage.
+table Length | count: Int {
+  nothing    | 0
+  one        | 1
+  two        | 2
+  short      | 1023
+  long       | 1024
+}
+
+test "no range or length makes an edit or a slice slow" (ranges: List<(u16, u16, Length)>) {
+  var table = fragmented(12, 16)
+  first = table.snapshot()
+  for (one, other, length) in ranges {
+    (start, end) = (min(one, other), max(one, other))
+    var elements = List.filled(length.count, u8(1))
+    expect steps(() => _ = table.slice(start, end)) <= Call.slice.limit(12)
+    expect steps(() => table.replace(start, end, elements.take())) <= Call.replace_many.limit(12)
+    table.restore(first)
+  }
+}
+
+test "pasting takes steps for the pieces pasted, and not for the others" {
+  var table = fragmented(14, 3)
+  pieces = each(1, 30, 300)
+  clip = table.slice(0, 3 * pieces)
+  at = each(0, 1, 12_345, table.size())
+  expect steps(() => table.paste(at, clip)) <= Call.paste_few.limit(14) + 300 * pieces
 }
 
 test "making a table takes no steps for its elements" {
@@ -109,8 +140,13 @@ test "calls that visit every piece take a few steps for each" {
   expect steps(() => _ = first.changes_to(pasted)) <= (600 + 40 * levels) * pieces
 }
 
-test "reading a run searches storage's blocks, and doesn't visit each" {
+test "no call visits each of storage's blocks" {
   var table = PieceTable<u8>.new([])
   for _ in 0..2000 { table.insert(table.size(), List.filled(1024, u8(0))) }
   expect steps(() => expect table.runs().size == 2000) <= 400 * 2000
+
+  // The table is one piece, so this allows for a binary search of the blocks and no more.
+  for call in Call.all {
+    expect steps_of(call, edit table, table.size() / 2) <= call.limit(11)
+  }
 }
