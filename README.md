@@ -71,27 +71,19 @@ The pieces are in a balanced tree whose nodes are shared between snapshots. Neig
 - So the report across one `replace` or `paste` is just that edit, and across an edit that was undone it's empty.
 - One table's snapshots never hold the same element twice, or two elements in different orders, which is what comparing them relies on.
 
-**Steps.** The tree stays balanced, so its depth d is at most 2 log₂(p + 1) + 2. However long the sequence, a call takes no more steps than this:
-
-| Call | Steps |
-|-|-|
-| `insert`, `delete`, `replace` | 125 d, plus one for each element inserted |
-| `paste` | 65 d times the depth of what's pasted, plus two for each of its pieces |
-| `slice` | 12 d |
-| `get`, `get_in` | d + 64 |
-| `snapshot`, `restore`, a table's `size` | 0 |
-
-**Safety.** No index, size or position inside the package goes out of range.
+**The tree**
+- It stays balanced, so its height is at most 2 log₂(p + 1) + 1.
+- No index, size or position inside the package goes out of range.
 
 ### Where the proofs stop
 - They're checked for tables of Int, and the package's code never looks inside an element. proved.stet has the rules that span several calls.
 - They're about calls that return. Positions, `covers`, and the limits of 2^56 elements and 2^56 pasted pieces are checked at run time, and panic.
 - Once a table has restored another table's snapshot, or when two tables' snapshots are compared, a report may name more than what changed.
-- A step is Stet's measure: roughly one turn of a loop, one recursive call or 16 bytes moved. So an element of more than 16 bytes takes more to insert. Steps leave out the two costs under Calls, and say nothing about where elements are in memory.
+- They say nothing about time, or about where elements are in memory.
 
 ## What's only tested
 - **Stored elements aren't copied or moved.** storage.tests and tests/copying.tests count the bytes that each call allocates. Another test edits elements that can't be copied, and test/no_copy.sh checks that a program can't copy a table.
-- **The times of `new`, `runs` and `changes_to`,** and of `list_of` on a short slice. tests/costs.tests holds the calls to a number of steps, on tables of up to 65,536 pieces. Comparing is only quick because Stet's `==` doesn't look inside a node that both sides share, and those tests fail if it does.
+- **The times under Calls.** tests/costs.tests holds the calls to a number of the test runner's steps, on tables of up to 65,536 pieces or 2,000 blocks of storage. Comparing is only quick because Stet's `==` doesn't look inside a node that both sides share, and those tests fail if it does.
 - **How many pieces there are:** that an edit adds two at most, and that neighbours merge.
 - **Size.** test/large.stet makes 100,000 edits and reports on a sequence of 2^36 elements.
 

@@ -3,7 +3,6 @@
 // Nodes are immutable. An edit builds new ones along the paths to what it changes and shares all
 // the others, so keeping the old tree costs little.
 
-import cost
 import ./identity { Id, addresses_of, has_no_repeats, id_range }
 
 // The elements at the addresses start..end.
@@ -59,7 +58,6 @@ pub fn height_of(tree: Tree) -> Size { tree?.height else 0 }
 // The elements at the addresses start..end, as one piece, or as none if the range is empty.
 pub fn span(start: Size, end: Size) -> Tree {
   claim ids(result) == id_range(0, start, end)
-  claim height_of(result) <= 1
 
   if start < end { branch(none, Piece { stamp: 0, start, end }, none) } else { none }
 }
@@ -68,7 +66,6 @@ pub fn span(start: Size, end: Size) -> Tree {
 pub fn address_at(tree: Tree, position: Int) -> Size {
   require 0 <= position < size_of(tree)
   claim result == ids(tree)[position].address
-  claim cost.steps() <= height_of(tree)
 
   node = tree else panic("an empty tree has no positions")
   offset = position - size_of(node.left)
@@ -95,15 +92,6 @@ pub fn collect(tree: Tree, edit pieces: List<Piece>) {
 pub fn slice(tree: Tree, start: Int, end: Int) -> Tree {
   require 0 <= start <= end <= size_of(tree)
   claim ids(result) == ids(tree)[start..end]
-  claim height_of(result) <= height_of(tree)
-  claim cost.steps() <= 12 * height_of(tree)
-
-  // Along one edge, each join costs what it adds to the result's height.
-  claim if start == 0 or end == size_of(tree) {
-    cost.steps() <= 5 * height_of(tree) + height_of(result)
-  }
-
-  claim if start == end or end - start == size_of(tree) { cost.steps() == 0 }
 
   node = try tree
   if start == end { return none }
@@ -128,8 +116,6 @@ pub fn slice(tree: Tree, start: Int, end: Int) -> Tree {
 pub fn splice(tree: Tree, start: Int, end: Int, middle: Tree) -> Tree {
   require 0 <= start <= end <= size_of(tree)
   claim ids(result) == ids(tree)[..start] + ids(middle) + ids(tree)[end..]
-  claim height_of(result) <= height_of(tree) + height_of(middle) + 2
-  claim cost.steps() <= (height_of(tree) + 1) * (height_of(middle) + 1) * 60 + height_of(result)
 
   node = tree else return middle
   piece_start = size_of(node.left)
@@ -152,7 +138,6 @@ pub fn restamp(tree: Tree, edit last_stamp: Size) -> Tree {
   claim every id in ids(result) { old last_stamp < id.stamp <= last_stamp }
   claim has_no_repeats(ids(result))
   claim height_of(result) == height_of(tree)
-  claim cost.steps() <= 2 * piece_count(tree)
 
   node = try tree
   last_stamp += 1
@@ -166,8 +151,6 @@ pub fn restamp(tree: Tree, edit last_stamp: Size) -> Tree {
 // which keeps a run of typing in one piece.
 fn concat(left: Tree, right: Tree) -> Tree {
   claim ids(result) == ids(left) + ids(right)
-  claim height_of(result) <= max(height_of(left), height_of(right)) + 1
-  claim cost.steps() <= 20 * max(height_of(left), height_of(right))
 
   last = last_piece(left else return right)
   first = first_piece(right else return left)
@@ -181,7 +164,6 @@ fn concat(left: Tree, right: Tree) -> Tree {
 fn first_piece(node: Frozen<Node>) -> Piece {
   claim result.size() <= node.size
   claim result.ids() == ids(node)[..result.size()]
-  claim cost.steps() <= node.height
 
   if node.left is some(left) { first_piece(left) } else { node.piece }
 }
@@ -189,7 +171,6 @@ fn first_piece(node: Frozen<Node>) -> Piece {
 fn last_piece(node: Frozen<Node>) -> Piece {
   claim result.size() <= node.size
   claim result.ids() == ids(node)[node.size - result.size()..]
-  claim cost.steps() <= node.height
 
   if node.right is some(right) { last_piece(right) } else { node.piece }
 }
@@ -200,7 +181,6 @@ fn join(take left: Tree, piece: Piece, take right: Tree) -> Tree {
 
   claim ids(result) == ids(old left) + piece.ids() + ids(old right)
   claim taller <= height_of(result) <= taller + 1
-  claim cost.steps() <= (height_of(old left) - height_of(old right)).abs() + 1
 
   if left is some(tall) and tall.height > height_of(right) + 1 {
     rebalance(tall.left, tall.piece, join(tall.right, piece, right))

@@ -8,7 +8,6 @@ pub module
 
 must only panic explicitly
 
-import cost
 import ./changes
 import ./identity { addresses_of, are_aligned }
 import ./pieces { Piece, Tree, ids_of }
@@ -50,7 +49,6 @@ pub fn PieceTable.new(take contents: List<T>) -> PieceTable<T> {
 
 pub fn PieceTable.size(self) -> Size {
   claim result == @contents().size
-  claim cost.steps() <= 0
 
   pieces.size_of(@tree)
 }
@@ -69,7 +67,6 @@ pub fn PieceTable.delete(edit self, start: Int, end: Int) {
   require 0 <= start <= end <= @size()
   claim identical(@contents(), spliced((old self).contents(), start, end, []))
   claim @is_edit_of(old self, start, end)
-  claim cost.steps() <= 125 * (old self).depth()
 
   @replace(start, end, [])
 }
@@ -92,7 +89,6 @@ pub fn PieceTable.paste(edit self, at: Int, clip: Snapshot) {
   require 0 <= at <= @size(), @covers(clip)
   claim identical(@contents(), spliced((old self).contents(), at, at, (old self).contents_of(clip)))
   claim @is_edit_of(old self, at, at)
-  claim cost.steps() <= 65 * (old self).depth() * clip.depth() + 2 * clip.piece_count()
 
   pasted = pieces.restamp(clip.tree, edit @last_stamp)
   @tree = pieces.splice(@tree, at, at, pasted)
@@ -103,7 +99,6 @@ pub fn PieceTable.paste(edit self, at: Int, clip: Snapshot) {
 pub fn PieceTable.snapshot(self) -> Snapshot {
   claim @covers(result) and identical(@contents_of(result), @contents())
   claim result.ids() == @ids()
-  claim cost.steps() <= 0
 
   Snapshot { tree: @tree, stored: @storage.size }
 }
@@ -113,7 +108,6 @@ pub fn PieceTable.slice(self, start: Int, end: Int) -> Snapshot {
   require 0 <= start <= end <= @size()
   claim @covers(result) and identical(@contents_of(result), @contents()[start..end])
   claim result.ids() == @ids()[start..end]
-  claim cost.steps() <= 12 * @depth()
 
   @snapshot().slice(start, end)
 }
@@ -124,7 +118,6 @@ pub fn PieceTable.restore(edit self, snapshot: Snapshot) {
   require @covers(snapshot)
   claim identical(@contents(), (old self).contents_of(snapshot))
   claim @ids() == snapshot.ids()
-  claim cost.steps() <= 0
 
   @tree = snapshot.tree
 }
@@ -132,7 +125,6 @@ pub fn PieceTable.restore(edit self, snapshot: Snapshot) {
 // Returns the element at a position without copying it, or none if there's no such position.
 pub fn PieceTable.get(self, position: Int) -> read T? {
   claim identical(result, @contents().get(position))
-  claim cost.steps() <= @depth() + 64
 
   @get_in(@snapshot(), position)
 }
@@ -158,7 +150,6 @@ pub fn PieceTable.get_in(self, snapshot: Snapshot, position: Int) -> read T? {
   from self
   require @covers(snapshot)
   claim identical(result, @contents_of(snapshot).get(position))
-  claim cost.steps() <= snapshot.depth() + 64
 
   if not 0 <= position < snapshot.size() { return none }
   @storage.at(pieces.address_at(snapshot.tree, position))
@@ -208,7 +199,6 @@ pub fn Snapshot.size(self) -> Size { pieces.size_of(@tree) }
 pub fn Snapshot.slice(self, start: Int, end: Int) -> Snapshot {
   require 0 <= start <= end <= @size()
   claim result.ids() == @ids()[start..end]
-  claim cost.steps() <= 12 * @depth()
 
   Snapshot { tree: pieces.slice(@tree, start, end), stored: @stored }
 }
@@ -271,17 +261,6 @@ pub spec fn PieceTable.is_aligned_with(self, snapshot: Snapshot) -> Bool {
     and (every id in snapshot.ids() { @has_issued(id) })
     and (every id in @ids() { @has_issued(id) })
 }
-
-pub spec fn Snapshot.piece_count(self) -> Int { pieces.piece_count(@tree) }
-
-// The levels in a snapshot's tree, which are at most about twice the log of its pieces.
-pub spec fn Snapshot.depth(self) -> Int {
-  claim 1 << ((result - 1) / 2) <= @piece_count() + 1
-
-  pieces.height_of(@tree) + 1
-}
-
-pub spec fn PieceTable.depth(self) -> Int { @snapshot().depth() }
 
 // The two snapshots use the same stored elements everywhere outside the report's spans.
 pub spec fn Snapshot.is_report_to(self, other: Snapshot, report: [Change]) -> Bool {

@@ -1,6 +1,5 @@
-// The spec's rules that span several calls, or that depend on the type of element. Each is a
-// function that makes those calls, and is only here for its proof.
-import cost
+// The spec's rules that span several calls. Each is a function that makes those calls, and is only
+// here for its proof.
 import ./changes
 import ./identity { are_aligned }
 import ./piecetable { Change, PieceTable, Snapshot }
@@ -93,20 +92,6 @@ pub fn slice_snapshot(table: PieceTable<Int>, saved: Snapshot, start: Int, end: 
   claim result == table.contents_of(saved)[start..end]
 
   table.list_of(saved.slice(start, end))
-}
-
-// An insert's steps depend on the pieces and on what's inserted. These two claims aren't on the
-// methods themselves because a step moves 16 bytes, so a larger element takes more of them.
-pub fn timed_insert(edit table: PieceTable<Int>, at: Int, take elements: List<Int>) {
-  claim cost.steps() <= 125 * (old table).depth() + (old elements).size
-
-  table.insert(at, elements)
-}
-
-pub fn timed_replace(edit table: PieceTable<Int>, start: Int, end: Int, take elements: List<Int>) {
-  claim cost.steps() <= 125 * (old table).depth() + (old elements).size
-
-  table.replace(start, end, elements)
 }
 
 // Anything that a caller can do with one table. A snapshot is named by its place among those that

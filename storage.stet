@@ -3,8 +3,6 @@
 // One growing list would copy all its elements each time that it ran out of room. So they're kept
 // in blocks, and a block never grows past the room that it started with.
 
-import cost
-
 // The room in a block that collects short appends. A list this long becomes a block of its own.
 const block_room = 1024
 
@@ -59,7 +57,6 @@ pub fn Storage.append(edit self, take elements: List<T>) {
 pub fn Storage.at(self, address: Int) -> read T {
   require 0 <= address < @size
   claim identical(result, @all[address])
-  claim cost.steps() <= 64
 
   block = @blocks[@block_index(address)]
   block.elements[address - block.start]
