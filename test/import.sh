@@ -28,3 +28,49 @@ awk '/^```/ { is_code = /stet/; next } is_code' "$package/README.md" | check_rel
 2..3 became 4..4
 [30, 40, 10, 11, 12, 20, 40]
 [10, 20, 30, 40]'
+
+# Generic code is checked again for each type of element, so this makes every call on each kind.
+check_release 'done' <<'END'
+import local/piecetable { PieceTable }
+
+data Nothing {}
+data Row { name: Text, cells: Map<Int, F64> }
+unique type Ticket { number: Int }
+
+fn use_every_call<T: Owned>(make: fn() -> T) -> PieceTable<T> {
+  var table = PieceTable<T>.new([make(), make()])
+  first = table.snapshot()
+  table.insert(1, [make()])
+  table.replace(0, 1, [make()])
+  table.delete(2, 3)
+  table.paste(2, first.slice(0, 1))
+  table.restore(table.slice(1, 3))
+  is_right = table.size() == 2
+    and table.covers(first)
+    and table.get(1) is not none
+    and table.get_in(first, 2) is none
+    and table.runs().size == 2
+    and table.runs_of(first).size == 1
+    and first.changes_to(table.snapshot()).map(change => change.before.size()) == [first.size()]
+  if not is_right { panic("a call gave a wrong answer") }
+  table
+}
+
+fn use_lists_too<T: Owned + Copy>(make: fn() -> T) {
+  table = use_every_call(make)
+  if table.list().size != 2 or table.list_of(table.slice(0, 1)).size != 1 { panic("a wrong list") }
+}
+
+fn main() {
+  use_lists_too<u8>(() => 1)
+  use_lists_too<Char>(() => 'a')
+  use_lists_too<F32>(() => 0.5)
+  use_lists_too<Text>(() => "a line")
+  use_lists_too<Int?>(() => none)
+  use_lists_too<List<Int>>(() => [1])
+  use_lists_too<Nothing>(() => Nothing {})
+  use_lists_too<Row>(() => Row { name: "a", cells: Map() })
+  _ = use_every_call<Ticket>(() => Ticket { number: 1 })
+  Console.print("done")
+}
+END
