@@ -63,6 +63,7 @@ The pieces are in a balanced tree whose nodes are shared between snapshots. Neig
 - Any series of edits reads back as it would from a List, through `get`, `runs` and `list`.
 - A snapshot or a slice reads as the sequence did when it was taken, whatever edits follow.
 - No edit changes or removes a stored element.
+- An edit or a slice that's in range passes the checks on its arguments, and so does each of the table's own snapshots.
 
 **Reports**
 - Applying a report to the first snapshot yields the second, and the two are the same outside the reported spans.
@@ -85,6 +86,7 @@ The pieces are in a balanced tree whose nodes are shared between snapshots. Neig
 - **Stored elements aren't copied or moved.** storage.tests and tests/copying.tests count the bytes that each call allocates. Another test edits elements that can't be copied, and test/no_copy.sh checks that a program can't copy a table.
 - **The times under Calls.** tests/costs.tests holds the calls to a number of the test runner's steps, on tables of up to 65,536 pieces or 2,000 blocks of storage. Comparing is only quick because Stet's `==` doesn't look inside a node that both sides share, and those tests fail if it does.
 - **How many pieces there are:** that an edit adds two at most, and that neighbours merge.
+- **Importing.** test/import.sh adds the package to a new project, and releases the example above and a program that makes every call on nine types of element.
 - **Size.** test/large.stet makes 100,000 edits and reports on a sequence of 2^36 elements.
 
 tests/model.tests also runs generated edits beside a plain list, and compares the contents, snapshots and reports. The microseconds above were measured, and no test checks them.

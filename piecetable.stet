@@ -6,8 +6,6 @@
 
 pub module
 
-must only panic explicitly
-
 import ./changes
 import ./identity { addresses_of, are_aligned }
 import ./pieces { Piece, Tree, ids_of }

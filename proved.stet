@@ -1,5 +1,11 @@
 // The spec's rules that span several calls. Each is a function that makes those calls, and is only
 // here for its proof.
+
+// This covers the whole package, and shows that the table accepts each call below. In
+// piecetable.stet it would stop importers' releases, which check generic code again without the
+// claims that prove its guards.
+must only panic explicitly
+
 import ./changes
 import ./identity { are_aligned }
 import ./piecetable { Change, PieceTable, Snapshot }
@@ -35,12 +41,23 @@ pub type Edit =
   | paste(Int, Snapshot)
   | restore(Snapshot)
 
+// Whether a List of this size has the edit's positions, and the table covers its snapshot.
+fn Edit.fits(self, size: Size, table: PieceTable<Int>) -> Bool {
+  match self {
+    :insert(at, _) => 0 <= at <= size
+    :delete(start, end) | :replace(start, end, _) => 0 <= start <= end <= size
+    :paste(at, clip) => 0 <= at <= size and table.covers(clip)
+    :restore(snapshot) => table.covers(snapshot)
+  }
+}
+
 // A snapshot reads the same after any series of edits.
 pub fn edit_after_snapshot(edit table: PieceTable<Int>, saved: Snapshot, edits: [Edit]) {
   require table.covers(saved)
   claim table.covers(saved) and table.contents_of(saved) == (old table).contents_of(saved)
 
   for next in edits {
+    if not next.fits(table.size(), table) { panic("the caller's edits fit") }
     match next {
       :insert(at, elements) => table.insert(at, elements)
       :delete(start, end) => table.delete(start, end)
@@ -59,6 +76,7 @@ pub fn edit_both(contents: [Int], edits: [Edit]) -> (List<Int>, List<Int>) {
   for next in edits {
     invariant table.contents() == plain
 
+    if not next.fits(plain.size, table) { panic("the caller's edits fit") }
     match next {
       :insert(at, elements) => {
         table.insert(at, elements)
@@ -119,7 +137,24 @@ pub fn History.new(take contents: List<Int>) -> History {
   History { table: PieceTable.new(contents), saved: [] }
 }
 
+// Whether a step's positions are in range. Nothing is asked of its snapshot, since a table accepts
+// all of its own.
+fn History.allows(self, step: Step) -> Bool {
+  size = @table.size()
+  match step {
+    :insert(at, _) => 0 <= at <= size
+    :delete(start, end) | :replace(start, end, _) | :save_slice(start, end) =>
+      0 <= start <= end <= size
+    :paste(at, index) => 0 <= at <= size and index < @saved.size
+    :restore(index) => index < @saved.size
+    :save => true
+    :slice_saved(index, start, end) =>
+      index < @saved.size and 0 <= start <= end <= @saved[index].size()
+  }
+}
+
 pub fn History.take_step(edit self, step: Step) {
+  if not @allows(step) { panic("the caller's steps are in range") }
   match step {
     :insert(at, elements) => @table.insert(at, elements)
     :delete(start, end) => @table.delete(start, end)
@@ -148,6 +183,7 @@ pub fn History.report_replace(
   end: Int,
   take elements: List<Int>,
 ) -> List<Change> {
+  require 0 <= start <= end <= @table.size()
   claim changes.is_just(result, start, end, (old elements).size)
 
   first = @table.snapshot()
@@ -159,6 +195,7 @@ pub fn History.report_replace(
 }
 
 pub fn History.report_paste(edit self, at: Int, clip: Snapshot) -> List<Change> {
+  require 0 <= at <= @table.size(), @table.covers(clip)
   claim changes.is_just(result, at, at, clip.size())
 
   first = @table.snapshot()
