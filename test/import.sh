@@ -74,3 +74,20 @@ fn main() {
   Console.print("done")
 }
 END
+
+# A program that relies on the package's claims proves them again, for its own type of element.
+check_release 'first line' <<'END'
+import local/piecetable { PieceTable }
+
+fn undone(take lines: List<Text>) -> List<Text> {
+  claim result == old lines
+
+  var table = PieceTable.new(lines)
+  first = table.snapshot()
+  table.insert(0, ["a mistake"])
+  table.restore(first)
+  table.list()
+}
+
+fn main() { Console.print(undone(["first line"]).join("\n")) }
+END
