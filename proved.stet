@@ -219,3 +219,24 @@ pub fn History.report_undo(edit self, step: Step) -> List<Change> {
   proof changes.one_edit(first.ids(), second.ids(), report, 0, 0, 0)
   report
 }
+
+// A generic function's claims are proved for the types that it's called with, and an importer that
+// relies on one proves it again for its own. So these check them for other kinds of element:
+// floats, whose NaN isn't equal to itself, and elements that hold sequences.
+pub fn call_with_samples(take sample: F32) { make_every_call(sample) }
+
+pub fn call_with_lines(take line: Text) { make_every_call(line) }
+
+pub fn call_with_rows(take row: List<Text?>) { make_every_call(row) }
+
+fn make_every_call<T: Owned + Copy>(element: T) {
+  var table = PieceTable<T>.new([element])
+  table.insert(0, [element])
+  table.replace(0, 0, [element])
+  table.delete(0, 0)
+  table.paste(0, table.slice(0, 0))
+  table.restore(table.snapshot())
+  _ = table.get(0)
+  _ = table.runs()
+  _ = table.list()
+}
