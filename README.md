@@ -77,7 +77,7 @@ The pieces are in a balanced tree whose nodes are shared between snapshots. Neig
 - No index, size or position inside the package goes out of range.
 
 ### Where the proofs stop
-- They're checked for tables of Int, and the package's code never looks inside an element. proved.stet has the rules that span several calls.
+- Each call's claims are checked for tables of Int, F32, Text and `List<Text?>`. The rules that span several calls are in proved.stet, and are checked for Int. The package's code never looks inside an element, and a program that relies on a claim proves it again for its own type.
 - They're about calls that return. Positions, `covers`, and the limits of 2^56 elements and 2^56 pasted pieces are checked at run time, and panic.
 - Once a table has restored another table's snapshot, or when two tables' snapshots are compared, a report may name more than what changed.
 - They say nothing about time, or about where elements are in memory.
@@ -86,7 +86,7 @@ The pieces are in a balanced tree whose nodes are shared between snapshots. Neig
 - **Stored elements aren't copied or moved.** storage.tests and tests/copying.tests count the bytes that each call allocates. Another test edits elements that can't be copied, and test/no_copy.sh checks that a program can't copy a table.
 - **The times under Calls.** tests/costs.tests holds the calls to a number of the test runner's steps, on tables of up to 65,536 pieces or 2,000 blocks of storage. Comparing is only quick because Stet's `==` doesn't look inside a node that both sides share, and those tests fail if it does.
 - **How many pieces there are:** that an edit adds two at most, and that neighbours merge.
-- **Importing.** test/import.sh adds the package to a new project, and releases the example above and a program that makes every call on nine types of element.
+- **Importing.** test/import.sh adds the package to a new project, and releases the example above, a program that makes every call on nine types of element, and one that relies on the claims.
 - **Size.** test/large.stet makes 100,000 edits and reports on a sequence of 2^36 elements.
 
 tests/model.tests also runs generated edits beside a plain list, and compares the contents, snapshots and reports. The microseconds above were measured, and no test checks them.

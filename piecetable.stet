@@ -217,7 +217,7 @@ pub fn Snapshot.changes_to(self, other: Snapshot) -> List<Change> {
 // The claims above are written in terms of these definitions, which are never compiled.
 
 // Every element that was ever stored, in that order.
-pub spec fn PieceTable.stored(self) -> [T] { @storage.all }
+pub spec fn PieceTable.stored(self) -> [T] { @storage.all() }
 
 // The sequence, as a plain list.
 pub spec fn PieceTable.contents(self) -> [T] { look_up(@stored(), pieces.addresses(@tree)) }

@@ -9,20 +9,27 @@ const block_room = 1024
 // `start` is the address of the first element.
 type Block<T: Owned> { start: Size, elements: List<T> }
 
+// In a proof's list, a bare Text or List could be longer than any that code can hold, and so
+// couldn't be used as a T. Inside a record it has code's limits.
+type Logged<T: Owned> { element: T }
+
 pub type Storage<T: Owned> {
   blocks: List<Block<T>>,
   room: Size,  // How many more elements fit in the last block without moving it.
   pub readonly size: Size,
-  pub readonly all: ProofOnly<List<T>>,  // Every element, by its address. Only claims read this.
+  log: ProofOnly<List<Logged<T>>>,
 }
-  claim @size == @all.size
+  claim @size == @all().size
   claim @room == 0 or @blocks.size > 0
   claim start_of(@blocks, 0, @size) == 0
   claim every index, block in @blocks {
     block.start + block.elements.size == start_of(@blocks, index + 1, @size)
       and block.start + block.elements.size <= @size
-      and identical(block.elements, @all[block.start..block.start + block.elements.size])
+      and identical(block.elements, @all()[block.start..block.start + block.elements.size])
   }
+
+// Every element, by its address.
+pub spec fn Storage.all(self) -> [T] { @log.map(logged => logged.element) }
 
 spec fn start_of<T: Owned>(blocks: [Block<T>], index: Int, size: Int) -> Int {
   if 0 <= index < blocks.size { blocks[index].start } else { size }
@@ -31,16 +38,16 @@ spec fn start_of<T: Owned>(blocks: [Block<T>], index: Int, size: Int) -> Int {
 pub fn Storage.new() -> Storage<T> {
   claim result.size == 0
 
-  Storage { blocks: [], room: 0, size: 0, all: proof_only([]) }
+  Storage { blocks: [], room: 0, size: 0, log: proof_only([]) }
 }
 
 // Stores the elements at the next addresses.
 pub fn Storage.append(edit self, take elements: List<T>) {
-  claim identical(@all, old @all + old elements)
+  claim identical(@all(), old @all() + old elements)
 
   count = elements.size
   if count == 0 { return }
-  @all = proof_only(@all + elements)
+  @log = proof_only(@log + elements.map(element => Logged { element }))
 
   if count <= @room {
     @blocks[@blocks.size - 1].elements.append(elements)
@@ -56,7 +63,7 @@ pub fn Storage.append(edit self, take elements: List<T>) {
 
 pub fn Storage.at(self, address: Int) -> read T {
   require 0 <= address < @size
-  claim identical(result, @all[address])
+  claim identical(result, @all()[address])
 
   block = @blocks[@block_index(address)]
   block.elements[address - block.start]
@@ -68,7 +75,7 @@ pub fn Storage.add_runs(self, start: Size, end: Size, edit runs: List<[T]>) {
 
   from self
   require start <= end <= @size
-  claim identical(runs.flat_map(run => run), earlier + @all[start..end])
+  claim identical(runs.flat_map(run => run), earlier + @all()[start..end])
   claim if (old runs).all(run => run.size > 0) { runs.all(run => run.size > 0) }
 
   var address = start
@@ -85,7 +92,7 @@ pub fn Storage.add_runs(self, start: Size, end: Size, edit runs: List<[T]>) {
 fn Storage.first_run(self, start: Int, end: Int) -> [T] {
   require 0 <= start < end <= @size
   claim 0 < result.size <= end - start
-  claim identical(result, @all[start..start + result.size])
+  claim identical(result, @all()[start..start + result.size])
 
   block = @blocks[@block_index(start)]
   block.elements[start - block.start..min(end - block.start, block.elements.size)]
