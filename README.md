@@ -47,7 +47,7 @@ Positions count from 0, and a range leaves out its end. As with a List, an edit 
 | On a snapshot | What it does |
 |-|-|
 | `size()`, `slice(start, end)` | The same as on a table. |
-| `changes_to(other)` | Lists the changes in order, each with its span `before` in this snapshot and `after` in the other. It skips the pieces that the two share, so comparing across a few edits is quick in a table of any size. |
+| `changes_to(other)` | Lists the changes in order, each with its span `before` in this snapshot and `after` in the other. It skips the pieces that the two share and visits the rest. So comparing across a few small edits is quick in a table of any size, but a long delete or paste takes time for each of its pieces. |
 
 To apply a report to a copy of the first snapshot, take each change in turn, and replace the `before.size()` elements at `after.start` with the second's elements at `after`. Content that was deleted and then inserted or pasted again counts as a change.
 
@@ -56,7 +56,7 @@ The times leave out two things that earlier calls pay for: freeing the pieces th
 - **Use a snapshot only with the table that made it.** Another table either panics or reads the wrong elements.
 - **Deleted elements keep occupying storage** until the table is dropped. To reclaim it, start a new table from `list()`.
 
-The pieces are in a balanced tree whose nodes are shared between snapshots. Neighbours merge when they're next to each other in storage, so a run of typing is one piece. With half a million pieces, bench/main.stet measured 1 to 3 µs for an edit, whether the sequence had a million elements or a billion, and 6 µs to compare across one edit. Build it with `stet build bench/main.stet -o tmp/bench`.
+The pieces are in a balanced tree whose nodes are shared between snapshots. Neighbours merge when they're next to each other in storage, so a run of typing is one piece. With half a million pieces, bench/main.stet measured 1 to 3 µs for an edit, whether the sequence had a million elements or a billion, and 6 µs to compare across a one-element delete. Build it with `stet build bench/main.stet -o tmp/bench`.
 
 ## What's proved
 **Contents**

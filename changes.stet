@@ -43,7 +43,7 @@ pub fn between(before: Tree, after: Tree) -> List<Change> {
 }
 
 // Snapshots share the nodes that no edit between them has touched. Those are matched first, from
-// the tallest down, so the work depends on the edits and not on all the pieces.
+// the tallest down, so the work depends on the pieces that only one has, and not on all of them.
 fn kept_runs(before_tree: Tree, after_tree: Tree) -> List<Kept> {
   spec are_distinct = has_no_repeats(ids(before_tree)) and has_no_repeats(ids(after_tree))
 

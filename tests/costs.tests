@@ -128,6 +128,15 @@ test "comparing takes steps for each edit, and not for each piece that the snaps
   expect steps(() => expect first.changes_to(table.snapshot()).size == edits) <= limit
 }
 
+test "comparing takes steps for each piece that only one of the snapshots has" {
+  var table = fragmented(16, 3)
+  first = table.snapshot()
+  deleted = each(10, 1000)
+  table.delete(30_000, 30_000 + 3 * deleted)
+  limit = Call.compare_one_edit.limit(16) + 400 * deleted
+  expect steps(() => expect first.changes_to(table.snapshot()).size == 1) <= limit
+}
+
 test "calls that visit every piece take a few steps for each" {
   levels = each(4, 12)
   var table = fragmented(levels, each(3, 30_000))
