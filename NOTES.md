@@ -1,8 +1,9 @@
 # Notes
 
 ## Open questions
-- **What should a table do with another table's snapshot?** The spec says that snapshots are read through the table that made them. A table has no identity to check without reaching for the clock or random numbers, so this is left as the caller's duty. The table panics if the snapshot needs more storage than it has, and otherwise can't tell, and reads its own elements at those places.
+- **What should a table do with another table's snapshot?** The spec says that snapshots are read through the table that made them. A table has no identity to check without reaching for the clock or random numbers, so this is left as the caller's duty. The table panics if the snapshot needs more storage than it has, and otherwise can't tell, and reads its own elements at those places. A report on two tables' snapshots can even be empty. An editor with several documents, or one that starts a new table to reclaim storage, could make this mistake unnoticed. The alternative is an id in each table and snapshot, so that a mix-up always panics. Either each caller would pass one to `new`, or each importer would have to grant the package random numbers.
 - **Does "splicing" include putting a slice back in?** The spec lists only inserts, deletes, slices and snapshots, but an audio editor has to move samples, and stored elements are never copied. So `paste` inserts a slice or a snapshot without copying its elements.
+- **Should storage give back a list's spare room?** The spec is silent. A list that starts a block is kept as it is, so that `new` takes constant time. But 2,000 inserts of 1 KB, each cut down from a 1 MB buffer, hold 1.9 GB. The alternative is to shrink each list as it's stored, which may copy it once.
 
 ## Rules that must always hold
 1. Any series of edits reads back the same as those edits made to a plain array.

@@ -53,10 +53,11 @@ To apply a report to a copy of the first snapshot, take each change in turn, and
 
 The times leave out two things that earlier calls pay for: freeing the pieces that nothing refers to any more, and now and then doubling the list of storage's blocks, which moves no element.
 
-- **Use a snapshot only with the table that made it.** Another table either panics or reads the wrong elements.
-- **Deleted elements keep occupying storage** until the table is dropped. To reclaim it, start a new table from `list()`.
+- **Use a snapshot only with the table that made it.** Another table either panics or reads the wrong elements, and a report on two tables' snapshots means nothing.
+- **Deleted elements keep occupying storage** until the table is dropped. To reclaim it, start a new table from `list()`, and drop the old table's snapshots.
+- **Storage can hold more memory than its elements need.** A list that you pass in may be kept as it is, with its spare room, so call `shrink_to_fit` on one that was once much longer. A table that has stored anything has room for 1,024 elements at least.
 
-The pieces are in a balanced tree whose nodes are shared between snapshots. Neighbours merge when they're next to each other in storage, so a run of typing is one piece. With half a million pieces, bench/main.stet measured 1 to 3 µs for an edit, whether the sequence had a million elements or a billion, and 6 µs to compare across a one-element delete. Build it with `stet build bench/main.stet -o tmp/bench`.
+The pieces are in a balanced tree whose nodes are shared between snapshots. Neighbours merge when they're next to each other in storage, so a run of typing is one piece. What one `paste` adds never merges with what's beside it. With half a million pieces, bench/main.stet measured 1 to 3 µs for an edit, whether the sequence had a million elements or a billion, and 6 µs to compare across a one-element delete. Build it with `stet build bench/main.stet -o tmp/bench`.
 
 ## What's proved
 **Contents**
@@ -66,7 +67,7 @@ The pieces are in a balanced tree whose nodes are shared between snapshots. Neig
 - An edit or a slice that's in range passes the checks on its arguments, and so does each of the table's own snapshots.
 
 **Reports**
-- Applying a report to the first snapshot yields the second, and the two are the same outside the reported spans.
+- For two snapshots of one table, applying a report to the first yields the second, and the two are the same outside the reported spans.
 - A report's changes are in order, are never empty and never touch.
 - For any two snapshots or slices of one table, after any series of calls, a report names just the elements that only one of them has. An element that's inserted or pasted is a new one, whatever its value, and the others stay the same ones through edits, slices and `restore`.
 - So the report across one `replace` or `paste` is just that edit, and across an edit that was undone it's empty.
@@ -79,7 +80,8 @@ The pieces are in a balanced tree whose nodes are shared between snapshots. Neig
 ### Where the proofs stop
 - Each call's claims are checked for tables of Int, F32, Text and `List<Text?>`. The rules that span several calls are in proved.stet, and are checked for Int. The package's code never looks inside an element, and a program that relies on a claim proves it again for its own type.
 - They're about calls that return. Positions, `covers`, and the limits of 2^56 elements and 2^56 pasted pieces are checked at run time, and panic.
-- Once a table has restored another table's snapshot, or when two tables' snapshots are compared, a report may name more than what changed.
+- A report on two tables' snapshots can miss changes: for new tables of "abc" and "xyz", it's empty. Once a table has restored another table's snapshot, its own reports still apply, but may name more than what changed.
+- The rules about reports cover today's calls, and any edit that's added as a method of the table. A new way to make a snapshot has to be added to `Step` in proved.stet.
 - They say nothing about time, or about where elements are in memory.
 
 ## What's only tested
