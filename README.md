@@ -79,7 +79,7 @@ The pieces are in a balanced tree whose nodes are shared between snapshots. Neig
 
 ### Where the proofs stop
 - Each call's claims are checked for tables of Int, F32, Text and `List<Text?>`. The rules that span several calls are in proved.stet, and are checked for Int. The package's code never looks inside an element, and a program that relies on a claim proves it again for its own type.
-- They're about calls that return. Positions, `covers`, and the limits of 2^56 elements and 2^56 pasted pieces are checked at run time, and panic.
+- They're about calls that return. Positions, `covers`, and the limits of 2^56 elements and 2^56 pasted pieces are checked at run time, and panic. An importer under `must only panic explicitly` has to test its positions and `covers` itself after an edit.
 - A report on two tables' snapshots can miss changes: for new tables of "abc" and "xyz", it's empty. Once a table has restored another table's snapshot, its own reports still apply, but may name more than what changed.
 - The rules about reports cover today's calls, and any edit that's added as a method of the table. A new way to make a snapshot has to be added to `Step` in proved.stet.
 - They say nothing about time, or about where elements are in memory.
