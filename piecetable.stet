@@ -18,8 +18,14 @@ pub type Span = changes.Span
 pub type Id = identity.Id
 
 // It's unique so that it's never copied by accident, along with every element that it has stored.
-pub unique type PieceTable<T: Owned> { storage: Storage<T>, tree: Tree, last_stamp: Size }
+pub unique type PieceTable<T: Owned> {
+  pub readonly id: Int,
+  storage: Storage<T>,
+  tree: Tree,
+  last_stamp: Size,
+}
   claim is_within(pieces.addresses(@tree), @storage.size)
+  claim every pub method { @id == old @id }
   // Storage is append-only.
   claim every pub method { (old self).stored().is_prefix_of(@stored()) }
   // Only `restore` brings an id back. So no edit repeats one, or puts two in a different order.
@@ -32,17 +38,19 @@ pub unique type PieceTable<T: Owned> { storage: Storage<T>, tree: Tree, last_sta
 // The sequence as it once was, or a slice of that. It holds pieces and no elements, so copying one
 // takes constant time, and it's read through the table that made it. `stored` is how many elements
 // that table had stored by then.
-pub type Snapshot { tree: Tree, stored: Size }
+pub type Snapshot { pub readonly table_id: Int, tree: Tree, stored: Size }
   claim is_within(pieces.addresses(@tree), @stored)
 
-pub fn PieceTable.new(take contents: List<T>) -> PieceTable<T> {
+// The package can't tell tables apart by itself, so give each one an id of its own.
+pub fn PieceTable.new(take contents: List<T>, id: Int = 0) -> PieceTable<T> {
+  claim result.id == id
   claim identical(result.contents(), old contents)
   claim result.is_aligned_with(result.snapshot())
 
   var storage = Storage<T>.new()
   storage.append(contents)
   tree = pieces.span(0, storage.size)
-  PieceTable { storage, tree, last_stamp: 0 }
+  PieceTable { id, storage, tree, last_stamp: 0 }
 }
 
 pub fn PieceTable.size(self) -> Size {
@@ -98,7 +106,7 @@ pub fn PieceTable.snapshot(self) -> Snapshot {
   claim @covers(result) and identical(@contents_of(result), @contents())
   claim result.ids() == @ids()
 
-  Snapshot { tree: @tree, stored: @storage.size }
+  Snapshot { table_id: @id, tree: @tree, stored: @storage.size }
 }
 
 // Saves the elements that are now at start..end, without copying them.
@@ -198,7 +206,7 @@ pub fn Snapshot.slice(self, start: Int, end: Int) -> Snapshot {
   require 0 <= start <= end <= @size()
   claim result.ids() == @ids()[start..end]
 
-  Snapshot { tree: pieces.slice(@tree, start, end), stored: @stored }
+  Snapshot { ..self, tree: pieces.slice(@tree, start, end) }
 }
 
 // Reports the spans that differ between this snapshot and another of the same table, in order. It

@@ -1,7 +1,7 @@
 import sim
 import tasks
 
-fn table_of(text: Str) -> PieceTable<u8> { PieceTable.new(copy text.bytes) }
+fn table_of(text: Str, id: Int = 0) -> PieceTable<u8> { PieceTable.new(copy text.bytes, id) }
 
 fn text_of(table: PieceTable<u8>) -> Text { table.list().utf8_lossy() }
 
@@ -119,6 +119,24 @@ test "inserting and then deleting is no change" {
   table.insert(2, ['x'])
   table.delete(2, 3)
   expect first.changes_to(table.snapshot()) == []
+}
+
+test "every snapshot and slice carries its table's id" (id: Int) {
+  table = table_of("abc", id)
+  for snapshot in [table.snapshot(), table.slice(0, 0), table.slice(0, 3).slice(1, 2)] {
+    expect snapshot.table_id == id
+  }
+}
+
+test "a table with an id pastes, compares and restores its own snapshots" {
+  var table = table_of("abcd", id: -5)
+  first = table.snapshot()
+  table.delete(1, 2)
+  table.paste(0, first.slice(2, 4))
+  expect text_of(table) == "cdacd"
+  expect first.changes_to(table.snapshot()) == [change((0, 0), (0, 2)), change((1, 2), (3, 3))]
+  table.restore(first)
+  expect text_of(table) == "abcd"
 }
 
 test "a report applies even if another table's stamps have put shared pieces out of order" {
