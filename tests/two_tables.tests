@@ -1,0 +1,68 @@
+// A table refuses the snapshots of one that has another id.
+import piecetable { PieceTable, Snapshot }
+import sim
+import tasks
+
+fn table_of(text: Str, id: Int) -> PieceTable<u8> { PieceTable.new(copy text.bytes, id) }
+
+// Every call that takes a snapshot.
+type Use = paste | restore | list | runs | get_first | get_past_end | compare_to | compare_from
+
+fn Use.make(self, take table: PieceTable<u8>, snapshot: Snapshot) {
+  match self {
+    :paste => table.paste(table.size(), snapshot)
+    :restore => table.restore(snapshot)
+    :list => _ = table.list_of(snapshot)
+    :runs => _ = table.runs_of(snapshot)
+    :get_first => _ = table.get_in(snapshot, 0)
+    :get_past_end => _ = table.get_in(snapshot, 99)
+    :compare_to => _ = table.snapshot().changes_to(snapshot)
+    :compare_from => _ = snapshot.changes_to(table.snapshot())
+  }
+}
+
+fn expect_panic(work: fn()) {
+  sim.allow_panics(1)
+  expect tasks.isolated(work) fails tasks.StopReport { reason: :panic, .. }
+}
+
+test "a slice of one document can't be used with another" {
+  clip = table_of("hello", 1).slice(0, 5)
+  use = each(Use.all)
+  expect_panic(() => use.make(table_of("goodbye", 2), clip))
+  expect not table_of("goodbye", 2).covers(clip)
+}
+
+test "a slice is copied to another document by listing it through its own" {
+  hello = table_of("hello", 1)
+  var goodbye = table_of("goodbye", 2)
+  goodbye.insert(7, hello.list_of(hello.slice(0, 5)))
+  expect goodbye.list() == "goodbyehello".bytes
+}
+
+test "two tables' snapshots can't be compared, even if they're empty" {
+  (abc, xyz) = (table_of("abc", 1), table_of("xyz", 2))
+  expect_panic(() => _ = abc.snapshot().changes_to(xyz.snapshot()))
+  expect_panic(() => _ = xyz.snapshot().changes_to(abc.snapshot()))
+  expect_panic(() => _ = abc.slice(0, 0).changes_to(xyz.slice(0, 0)))
+  expect_panic(() => _ = xyz.slice(0, 0).changes_to(abc.slice(0, 0)))
+}
+
+test "an empty slice of another table's slice can't be pasted" {
+  clip = table_of("abc", 1).slice(0, 3).slice(1, 1)
+  expect_panic(() => Use.paste.make(table_of("xyz", 2), clip))
+}
+
+test "a table that's started from another's list refuses the old snapshots" {
+  var original = table_of("hello", 1)
+  first = original.snapshot()
+  original.replace(0, 5, copy "goodbye".bytes)
+  restarted = PieceTable.new(original.list(), id: 2)
+  expect_panic(() => _ = restarted.list_of(first))
+  expect original.list_of(first) == "hello".bytes
+}
+
+test "a table that's given no id has the id 0" {
+  snapshot = PieceTable.new(copy "abc".bytes).snapshot()
+  expect table_of("xyz", 0).covers(snapshot) and not table_of("xyz", 1).covers(snapshot)
+}
