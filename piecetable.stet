@@ -230,9 +230,10 @@ pub spec fn PieceTable.stored(self) -> [T] { @storage.all() }
 // The sequence, as a plain list.
 pub spec fn PieceTable.contents(self) -> [T] { look_up(@stored(), pieces.addresses(@tree)) }
 
-// A snapshot's elements, as a plain list.
+// A snapshot's elements, as a plain list. Another table's snapshot has none here, so no call can
+// claim to read, paste or restore one.
 pub spec fn PieceTable.contents_of(self, snapshot: Snapshot) -> [T] {
-  require @covers(snapshot)
+  require snapshot.table_id == @id, @covers(snapshot)
 
   look_up(@stored(), pieces.addresses(snapshot.tree))
 }
@@ -268,9 +269,10 @@ pub spec fn PieceTable.is_aligned_with(self, snapshot: Snapshot) -> Bool {
     and (every id in @ids() { @has_issued(id) })
 }
 
-// The two snapshots use the same stored elements everywhere outside the report's spans.
+// The two snapshots are of one table, and use the same stored elements everywhere outside the
+// report's spans.
 pub spec fn Snapshot.is_report_to(self, other: Snapshot, report: [Change]) -> Bool {
-  changes.is_report(pieces.ids(@tree), pieces.ids(other.tree), report)
+  @table_id == other.table_id and changes.is_report(@ids(), other.ids(), report)
 }
 
 // A plain list, with its elements at start..end replaced.

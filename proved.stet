@@ -133,8 +133,8 @@ pub unique type History { table: PieceTable<Int>, pub readonly saved: List<Snaps
     every other in @saved { are_aligned(one.ids(), other.ids()) }
   }
 
-pub fn History.new(take contents: List<Int>) -> History {
-  History { table: PieceTable.new(contents), saved: [] }
+pub fn History.new(take contents: List<Int>, id: Int) -> History {
+  History { table: PieceTable.new(contents, id), saved: [] }
 }
 
 // Whether a step's positions are in range. Nothing is asked of its snapshot, since a table accepts
@@ -165,6 +165,14 @@ pub fn History.take_step(edit self, step: Step) {
     :save_slice(start, end) => @saved.push(@table.slice(start, end))
     :slice_saved(index, start, end) => @saved.push(@saved[index].slice(start, end))
   }
+}
+
+// After any steps, no table with another id covers any of the snapshots or slices.
+pub fn History.is_covered_by(self, index: Size, other: PieceTable<Int>) -> Bool {
+  require index < @saved.size
+  claim if other.id != @table.id { not result }
+
+  other.covers(@saved[index])
 }
 
 // After any steps, a report on any two snapshots covers all that only one of them has, and no more.

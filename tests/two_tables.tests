@@ -66,3 +66,23 @@ test "a table that's given no id has the id 0" {
   snapshot = PieceTable.new(copy "abc".bytes).snapshot()
   expect table_of("xyz", 0).covers(snapshot) and not table_of("xyz", 1).covers(snapshot)
 }
+
+// The tables have the same contents, so only their ids tell them apart.
+test "a call panics just when the ids differ" (
+  id: Int,
+  other_id: Int,
+  use: Use,
+  cuts: List<(u8, u8)>,
+) {
+  var snapshot = table_of("abcdef", id).snapshot()
+  for (one, other) in cuts {
+    start = Int(one) % (snapshot.size() + 1)
+    snapshot = snapshot.slice(start, max(snapshot.size() - other, start))
+  }
+
+  use.make(table_of("abcdef", id), snapshot)
+  expect table_of("abcdef", other_id).covers(snapshot) == (other_id == id)
+  if other_id != id {
+    expect_panic(() => use.make(table_of("abcdef", other_id), snapshot))
+  }
+}
