@@ -1,7 +1,6 @@
 # Notes
 
 ## Open questions
-- **What should a table do with another table's snapshot?** The spec says that snapshots are read through the table that made them. A table has no identity to check without reaching for the clock or random numbers, so this is left as the caller's duty. The table panics if the snapshot needs more storage than it has, and otherwise can't tell, and reads its own elements at those places. A report on two tables' snapshots can even be empty. An editor with several documents, or one that starts a new table to reclaim storage, could make this mistake unnoticed. The alternative is an id in each table and snapshot, so that a mix-up always panics. Either each caller would pass one to `new`, or each importer would have to grant the package random numbers.
 - **Should storage give back a list's spare room?** The spec is silent. A list that starts a block is kept as it is, so that `new` takes constant time. But 2,000 inserts of 1 KB, each cut down from a 1 MB buffer, hold 1.9 GB. The alternative is to shrink each list as it's stored, which may copy it once.
 
 ## Rules that must always hold
@@ -12,6 +11,8 @@
 5. A report names just what was deleted or inserted between its two snapshots, even if identical content was put back.
 6. An edit's cost depends on the number of pieces and the elements inserted, however long the sequence.
 7. One table's snapshots never hold a stamp and address twice, and those that two snapshots share are in the same order in both. Rule 5 relies on this, so a call that moves elements has to give them new stamps, as `paste` does.
+8. A table accepts every snapshot of its own, and never reads, pastes, restores or compares one with a different id.
+9. The package needs no permissions, so a table's id comes from its caller. Tables that share an id aren't told apart.
 
 ## Other rules
 - Splicing includes putting a slice back in, so `paste` inserts a slice or a snapshot without copying its elements.

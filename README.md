@@ -7,7 +7,7 @@ Add it to a program with `stet add PATH/TO/THIS/FOLDER local/piecetable`.
 import local/piecetable { PieceTable }
 
 fn main() {
-  var table = PieceTable<Int>.new([10, 20, 30, 40])
+  var table = PieceTable<Int>.new([10, 20, 30, 40], id: 1)
   first = table.snapshot()
 
   table.insert(1, [11, 12])
@@ -25,6 +25,11 @@ fn main() {
 
   table.restore(first)  // Undo.
   Console.print("{table.list()}")  // [10, 20, 30, 40]
+
+  // To copy to another table, list the slice through its own. Pasting it there would panic.
+  var other = PieceTable<Int>.new([50], id: 2)
+  other.insert(1, table.list_of(table.slice(0, 2)))
+  Console.print("{other.list()}")  // [50, 10, 20]
 }
 ```
 demo/main.stet shows undo and redrawing in a text editor, and splicing in an audio editor.
@@ -34,12 +39,13 @@ Positions count from 0, and a range leaves out its end. As with a List, an edit 
 
 | On a table | What it does | Time |
 |-|-|-|
-| `PieceTable.new(contents)` | Takes a List as the starting contents. | constant |
+| `PieceTable.new(contents, id)` | Takes a List as the starting contents. The table's `id` is any Int, and is 0 if you leave it out. | constant |
 | `insert(at, elements)`, `delete(start, end)`, `replace(start, end, elements)` | Edit the sequence. | log p, plus the elements inserted |
 | `paste(at, snapshot)` | Inserts a snapshot's or a slice's elements, without storing them again. | log p, plus the pieces pasted |
 | `snapshot()`, `restore(snapshot)` | Save the sequence, and go back or forward to a saved one. | constant |
 | `slice(start, end)` | Saves part of the sequence. A slice is a Snapshot too. | log p |
 | `size()` | Counts the elements. | constant |
+| `covers(snapshot)` | Says whether the table accepts a snapshot. | constant |
 | `get(position)`, `get_in(snapshot, position)` | Borrow one element, or return none. | logarithmic |
 | `runs()`, `runs_of(snapshot)` | Borrow all the elements, as a list of `[T]`. To read a window, slice it first. | a search of storage's blocks for each run |
 | `list()`, `list_of(snapshot)` | Copy the elements into a List. Only these need elements that can be copied. | the elements |
@@ -47,14 +53,16 @@ Positions count from 0, and a range leaves out its end. As with a List, an edit 
 | On a snapshot | What it does |
 |-|-|
 | `size()`, `slice(start, end)` | The same as on a table. |
+| `table_id` | The id of the table that it came from. |
 | `changes_to(other)` | Lists the changes in order, each with its span `before` in this snapshot and `after` in the other. It skips the pieces that the two share and visits the rest. So comparing across a few small edits is quick in a table of any size, but a long delete or paste takes time for each of its pieces. |
 
 To apply a report to a copy of the first snapshot, take each change in turn, and replace the `before.size()` elements at `after.start` with the second's elements at `after`. Content that was deleted and then inserted or pasted again counts as a change.
 
 The times leave out two things that earlier calls pay for: freeing the pieces that nothing refers to any more, and now and then doubling the list of storage's blocks, which moves no element.
 
-- **Use a snapshot only with the table that made it.** Another table either panics or reads the wrong elements, and a report on two tables' snapshots means nothing.
-- **Deleted elements keep occupying storage** until the table is dropped. To reclaim it, start a new table from `list()`, and drop the old table's snapshots.
+- **Give each table an id of its own.** `paste`, `restore`, `get_in`, `runs_of` and `list_of` panic on a snapshot or a slice whose id isn't the table's, even an empty one, and `covers` is false for it. `changes_to` panics on two whose ids differ.
+- **Two tables with the same id can't be told apart,** and that includes two that were given none. With the other's snapshot, each either panics or reads the wrong elements, and a report on a snapshot of each means nothing.
+- **Deleted elements keep occupying storage** until the table is dropped. To reclaim it, start a new table from `list()`, and drop the old table's snapshots. The new table needs a new id, or it may accept them and read the wrong elements.
 - **Storage can hold more memory than its elements need.** A list that you pass in may be kept as it is, with its spare room, so call `shrink_to_fit` on one that was once much longer. A table that has stored anything has room for 1,024 elements at least.
 
 The pieces are in a balanced tree whose nodes are shared between snapshots. Neighbours merge when they're next to each other in storage, so a run of typing is one piece. What one `paste` adds never merges with what's beside it. With half a million pieces, bench/main.stet measured 1 to 3 µs for an edit, whether the sequence had a million elements or a billion, and 6 µs to compare across a one-element delete. Build it with `stet build bench/main.stet -o tmp/bench`.
@@ -65,6 +73,10 @@ The pieces are in a balanced tree whose nodes are shared between snapshots. Neig
 - A snapshot or a slice reads as the sequence did when it was taken, whatever edits follow.
 - No edit changes or removes a stored element.
 - An edit or a slice that's in range passes the checks on its arguments, and so does each of the table's own snapshots.
+
+**Ids**
+- A table keeps the id that it was given, and after any series of calls, no table with another id covers any of its snapshots or slices.
+- `paste`, `restore`, `get_in`, `runs_of`, `list_of` and `changes_to` never return when the ids differ. That rule is checked on every call.
 
 **Reports**
 - For two snapshots of one table, applying a report to the first yields the second, and the two are the same outside the reported spans.
@@ -79,9 +91,9 @@ The pieces are in a balanced tree whose nodes are shared between snapshots. Neig
 
 ### Where the proofs stop
 - Each call's claims are checked for tables of Int, F32, Text and `List<Text?>`. The rules that span several calls are in proved.stet, and are checked for Int. The package's code never looks inside an element, and a program that relies on a claim proves it again for its own type.
-- They're about calls that return. Positions, `covers`, and the limits of 2^56 elements and 2^56 pasted pieces are checked at run time, and panic. An importer under `must only panic explicitly` has to test its positions and `covers` itself after an edit.
-- A report on two tables' snapshots can miss changes: for new tables of "abc" and "xyz", it's empty. Once a table has restored another table's snapshot, its own reports still apply, but may name more than what changed.
-- The rules about reports cover today's calls, and any edit that's added as a method of the table. A new way to make a snapshot has to be added to `Step` in proved.stet.
+- They're about calls that return. Positions, `covers`, and the limits of 2^56 elements and 2^56 pasted pieces are checked at run time, and panic. An importer under `must only panic explicitly` has to test its positions and `covers` itself after an edit, and `table_id` before it compares two snapshots whose origin the prover can't see.
+- If two tables share an id, a report on their snapshots can miss changes: for new tables of "abc" and "xyz", it's empty. Once one has restored the other's snapshot, its own reports still apply, but may name more than what changed.
+- The rules about ids and reports cover today's calls, and any edit that's added as a method of the table. A new way to make a snapshot has to be added to `Step` in proved.stet.
 - They say nothing about time, or about where elements are in memory.
 
 ## What's only tested
@@ -91,4 +103,4 @@ The pieces are in a balanced tree whose nodes are shared between snapshots. Neig
 - **Importing.** test/import.sh adds the package to a new project, and releases the example above, a program that makes every call on nine types of element, and one that relies on the claims.
 - **Size.** test/large.stet makes 100,000 edits and reports on a sequence of 2^36 elements.
 
-tests/model.tests also runs generated edits beside a plain list, and compares the contents, snapshots and reports. The microseconds above were measured, and no test checks them.
+tests/model.tests also runs generated edits beside a plain list, and compares the contents, snapshots and reports. tests/two_tables.tests gives each call another table's snapshots. The microseconds above were measured, and no test checks them.

@@ -195,9 +195,11 @@ pub fn PieceTable.list_of<T: Owned + Copy>(self, snapshot: Snapshot) -> List<T> 
   elements
 }
 
-// Whether the table has stored as many elements as a snapshot needs. That's always true of its own
-// snapshots. It can be true of another table's too, so it doesn't show where a snapshot came from.
-pub fn PieceTable.covers(self, snapshot: Snapshot) -> Bool { snapshot.stored <= @storage.size }
+// Whether the table accepts a snapshot. That's always true of its own, and never of one with
+// another id. If two tables share an id, it only says whether this one has stored enough elements.
+pub fn PieceTable.covers(self, snapshot: Snapshot) -> Bool {
+  snapshot.table_id == @id and snapshot.stored <= @storage.size
+}
 
 pub fn Snapshot.size(self) -> Size { pieces.size_of(@tree) }
 
@@ -215,6 +217,7 @@ pub fn Snapshot.slice(self, start: Int, end: Int) -> Snapshot {
 // To apply the report to a copy of this snapshot, take each change in turn, and replace the
 // `before.size()` elements at `after.start` with the other snapshot's elements at `after`.
 pub fn Snapshot.changes_to(self, other: Snapshot) -> List<Change> {
+  require @table_id == other.table_id
   claim @is_report_to(other, result)
   claim changes.is_tidy(result)
   claim if are_aligned(@ids(), other.ids()) { changes.is_exact(@ids(), other.ids(), result) }

@@ -27,7 +27,8 @@ awk '/^```/ { is_code = /stet/; next } is_code' "$package/README.md" | check_rel
 1..1 became 1..3
 2..3 became 4..4
 [30, 40, 10, 11, 12, 20, 40]
-[10, 20, 30, 40]'
+[10, 20, 30, 40]
+[50, 10, 20]'
 
 # Generic code is checked again for each type of element, so this makes every call on each kind.
 check_release 'done' <<'END'
