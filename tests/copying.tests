@@ -18,6 +18,16 @@ test "a long list becomes storage as it is" {
   expect table.size() == 2048
 }
 
+// These elements are small, but either list as a whole is larger than the limit.
+test "a new table's list isn't copied, and nor is an inserted one of over 65,536 elements" {
+  var contents = List.filled(5000, 0)
+  var more = List.filled(65_537, 0)
+  var table = PieceTable<Int>.new([])
+  expect_no_copy(() => table = PieceTable.new(contents.take()))
+  expect_no_copy(() => table.insert(5, more.take()))
+  expect table.size() == 70_537
+}
+
 test "typing leaves the earlier elements where they are" {
   var table = PieceTable.new(elements(1))
   for at in 1..1024 {
