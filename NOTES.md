@@ -1,12 +1,9 @@
 # Notes
 
-## Open questions
-- **Should storage give back a list's spare room?** The spec is silent. A list that starts a block is kept as it is, so that `new` takes constant time. But 2,000 inserts of 1 KB, each cut down from a 1 MB buffer, hold 1.9 GB. The alternative is to shrink each list as it's stored, which may copy it once.
-
 ## Rules that must always hold
 1. Any series of edits reads back the same as those edits made to a plain array.
 2. A snapshot or a slice reads the same after any later edits.
-3. Once stored, an element is never copied or overwritten.
+3. Once stored, an element is never copied, moved or overwritten.
 4. Applying a change report to the first snapshot yields the second.
 5. A report names just what was deleted or inserted between its two snapshots, even if identical content was put back.
 6. An edit's cost depends on the number of pieces and the elements inserted, however long the sequence.
@@ -20,3 +17,5 @@
 - Elements that `restore` brings back are the same ones as before, so an edit that was undone isn't a change. Nor are elements that were inserted and deleted between the two snapshots.
 - A slice can be compared with any snapshot or slice of the same table. Its spans count from its own start.
 - A table can't be copied, since that would copy its elements. Snapshots can.
+- `insert` and `replace` keep none of the spare room of a list of 65,536 elements or fewer. Its elements may move once, before they count as stored. A longer list is kept as it is, and so is the one that's given to `new`.
+- Storage sets room aside for short inserts, 1,024 elements at a time. So `new` grows a shorter list to that, before its elements count as stored.

@@ -47,8 +47,7 @@ pub fn PieceTable.new(take contents: List<T>, id: Int = 0) -> PieceTable<T> {
   claim identical(result.contents(), old contents)
   claim result.is_aligned_with(result.snapshot())
 
-  var storage = Storage<T>.new()
-  storage.append(contents)
+  storage = Storage.new(contents)
   tree = pieces.span(0, storage.size)
   PieceTable { id, storage, tree, last_stamp: 0 }
 }

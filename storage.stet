@@ -6,6 +6,10 @@
 // The room in a block that collects short appends. A list this long becomes a block of its own.
 const block_room = 1024
 
+// A list's spare room can only be freed by moving its elements, which needs their memory twice for
+// a moment. So an appended list that's longer than this is kept as it is.
+const longest_moved = 65_536
+
 // `start` is the address of the first element.
 type Block<T: Owned> { start: Size, elements: List<T> }
 
@@ -35,14 +39,33 @@ spec fn start_of<T: Owned>(blocks: [Block<T>], index: Int, size: Int) -> Int {
   if 0 <= index < blocks.size { blocks[index].start } else { size }
 }
 
-pub fn Storage.new() -> Storage<T> {
-  claim result.size == 0
+// Takes constant time, and so keeps any spare room that the list has.
+pub fn Storage.new(take contents: List<T>) -> Storage<T> {
+  claim identical(result.all(), old contents)
 
-  Storage { blocks: [], room: 0, size: 0, log: proof_only([]) }
+  var storage = Storage<T> { blocks: [], room: 0, size: 0, log: proof_only([]) }
+  storage.store(contents)
+  storage
 }
 
 // Stores the elements at the next addresses.
 pub fn Storage.append(edit self, take elements: List<T>) {
+  claim identical(@all(), old @all() + old elements)
+
+  @store(if @room < elements.size <= longest_moved { fitted(elements) } else { elements })
+}
+
+// Moves the elements to a list with just the room that their block needs. `shrink_to_fit` would
+// move a short list twice, since its block then has to grow.
+fn fitted<T: Owned>(take elements: List<T>) -> List<T> {
+  var block = List<T>()
+  block.reserve_exact(max(elements.size, block_room))
+  block.append(elements)
+  block
+}
+
+// Adds the elements to the last block if they fit. Otherwise their list becomes a block.
+fn Storage.store(edit self, take elements: List<T>) {
   claim identical(@all(), old @all() + old elements)
 
   count = elements.size

@@ -15,7 +15,7 @@ fn numbers(start: Int, count: Int) -> List<Int> { List.filled_by(count, i => sta
 
 // Each element is its own address.
 fn stored(counts: [Int]) -> Storage<Int> {
-  var storage = Storage<Int>.new()
+  var storage = Storage<Int>.new([])
   for count in counts { storage.append(numbers(storage.size, count)) }
   storage
 }
@@ -35,7 +35,7 @@ test "a run stops at the end of its range or of its block" {
 }
 
 test "a block never outgrows the room that it started with" (lengths: List<Length>) {
-  var storage = Storage<u8>.new(), limits = List<Int>()
+  var storage = Storage<u8>.new([]), limits = List<Int>()
   for length in lengths {
     storage.append(List.filled(length.count, u8(0)))
     if storage.blocks.size > limits.size { limits.push(max(length.count, block_room)) }
@@ -43,29 +43,32 @@ test "a block never outgrows the room that it started with" (lengths: List<Lengt
   }
 }
 
-// Appends, and checks that the only memory that this asks for is a new block's spare room. A block
-// can't move without asking for more.
+// Appends, and checks that the only memory that this asks for is one new block, unless the list is
+// long enough to be kept. A block can't move without asking for more.
 fn append_in_place(edit storage: Storage<Int>, count: Int) {
-  var elements = List<Int>()
-  elements.reserve_exact(max(count, 4))  // A list has room for four at least.
-  elements.grow_by(count, 0)
+  var elements = List.filled(count, 0)
   storage.blocks.reserve(1)
 
   blocks = storage.blocks.size
   allocated = sim.bytes_allocated(() => storage.append(elements.take()))
-  spare = if storage.blocks.size > blocks { max(block_room - max(count, 4), 0) } else { 0 }
-  expect allocated == 8 * spare
+  is_moved = storage.blocks.size > blocks and count <= 65_536
+  expect allocated == if is_moved { 8 * max(count, block_room) } else { 0 }
 }
 
 test "no append moves a block" (lengths: List<Length>) {
-  var storage = Storage<Int>.new()
+  var storage = Storage<Int>.new([])
   for length in lengths { append_in_place(edit storage, length.count) }
 }
 
 test "a block stays in place while it's filled to its last element" {
-  var storage = Storage<Int>.new()
+  var storage = Storage<Int>.new([])
   append_in_place(edit storage, each(Length.all).count)
   for _ in 0..=2 * block_room { append_in_place(edit storage, 1) }
+}
+
+test "a list of up to 65,536 elements is moved once, and a longer one isn't" {
+  var storage = stored([each(0, 1, 1024)])
+  append_in_place(edit storage, each(65_535, 65_536, 65_537))
 }
 
 test "short appends share a block" {

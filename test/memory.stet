@@ -12,7 +12,10 @@ fn cut_buffer(count: Int) -> List<u8> {
 fn check<T: Owned>(what: Str, table: PieceTable<T>, size: Int, under_mb: Int) {
   :ok(_, _, peak) = Process.resource_usage() else panic("the system reports peak memory")
   Console.print("{what}: the peak so far is {peak / 1_000_000} MB")
-  if table.size() != size { panic("{what}: the size is wrong") }
+  if table.size() != size or table.runs().sum(run => run.size) != size {
+    panic("{what}: the size is wrong")
+  }
+
   if peak >= under_mb * 1_000_000 { panic("{what}: the peak should be under {under_mb} MB") }
 }
 

@@ -11,10 +11,10 @@ fn elements(count: Int) -> List<Element> { List.filled(count, [0; element_bytes]
 
 fn expect_no_copy(work: fn()) { expect sim.bytes_allocated(work) < element_bytes }
 
-test "a long list becomes storage as it is" {
+test "a new table keeps its list, and an inserted one is moved once at most" {
   var contents = elements(1024), more = elements(1024), table = PieceTable<Element>.new([])
   expect_no_copy(() => table = PieceTable.new(contents.take()))
-  expect_no_copy(() => table.insert(5, more.take()))
+  expect sim.bytes_allocated(() => table.insert(5, more.take())) < (1024 + 1) * element_bytes
   expect table.size() == 2048
 }
 
