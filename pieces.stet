@@ -149,7 +149,7 @@ pub fn restamp(tree: Tree, edit last_stamp: Size) -> Tree {
 
 // Puts one tree after another. The pieces that meet are merged if they're neighbours in storage,
 // which keeps a run of typing in one piece.
-fn concat(left: Tree, right: Tree) -> Tree {
+pub fn concat(left: Tree, right: Tree) -> Tree {
   claim ids(result) == ids(left) + ids(right)
 
   last = last_piece(left else return right)

@@ -8,11 +8,13 @@ pub module
 
 import ./changes
 import ./identity { addresses_of, are_aligned }
+import ./merge
 import ./pieces { Piece, Tree, ids_of }
 import ./storage { Storage, is_within, look_up }
 
 pub type Change = changes.Change
 pub type Span = changes.Span
+pub type Conflict = merge.Conflict
 
 // Only claims use this.
 pub type Id = identity.Id
@@ -125,6 +127,19 @@ pub fn PieceTable.restore(edit self, snapshot: Snapshot) {
   claim @ids() == snapshot.ids()
 
   @tree = snapshot.tree
+}
+
+// Makes the changes from `source` to `target` in the sequence, and keeps the others that it has had
+// since `source`. To undo an edit, replay from after it to before it. To redo it, or to merge a
+// branch, replay forwards. Nothing is stored or copied.
+//
+// Returns the conflicts in order, and changes nothing if there are any. README.md has the rules.
+pub fn PieceTable.replay(edit self, source: Snapshot, target: Snapshot) -> List<Conflict> {
+  require @covers(source), @covers(target)
+
+  (merged, conflicts) = merge.replay(source.tree, target.tree, @tree)
+  if conflicts.is_empty() { @tree = merged }
+  conflicts
 }
 
 // Returns the element at a position without copying it, or none if there's no such position.

@@ -6,7 +6,18 @@ import tasks
 fn table_of(text: Str, id: Int) -> PieceTable<u8> { PieceTable.new(copy text.bytes, id) }
 
 // Every call that takes a snapshot.
-type Use = paste | restore | list | runs | get_first | get_past_end | compare_to | compare_from
+type Use =
+  | paste
+  | restore
+  | list
+  | runs
+  | get_first
+  | get_past_end
+  | compare_to
+  | compare_from
+  | replay_from
+  | replay_to
+  | replay_both
 
 fn Use.make(self, take table: PieceTable<u8>, snapshot: Snapshot) {
   match self {
@@ -18,6 +29,9 @@ fn Use.make(self, take table: PieceTable<u8>, snapshot: Snapshot) {
     :get_past_end => _ = table.get_in(snapshot, 99)
     :compare_to => _ = table.snapshot().changes_to(snapshot)
     :compare_from => _ = snapshot.changes_to(table.snapshot())
+    :replay_from => _ = table.replay(snapshot, table.snapshot())
+    :replay_to => _ = table.replay(table.snapshot(), snapshot)
+    :replay_both => _ = table.replay(snapshot, snapshot)
   }
 }
 
@@ -51,6 +65,11 @@ test "two tables' snapshots can't be compared, even if they're empty" {
 test "an empty slice of another table's slice can't be pasted" {
   clip = table_of("abc", 1).slice(0, 3).slice(1, 1)
   expect_panic(() => Use.paste.make(table_of("xyz", 2), clip))
+}
+
+test "another table's snapshot can't be replayed, even if there's nothing to replay" {
+  use = each(Use.replay_from, Use.replay_to, Use.replay_both)
+  expect_panic(() => use.make(table_of("abcdef", 1), table_of("", 2).snapshot()))
 }
 
 test "a table that's started from another's list refuses the old snapshots" {

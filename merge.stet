@@ -1,0 +1,134 @@
+// Replays the changes from a source to a target on a third tree, the current one.
+//
+// Each side is a report from the source, and changes that overlap or touch there form a group. So
+// each of the source's elements in a group was removed by one side or the other, and unless the
+// group is a conflict, all that's left of it is what was added.
+
+import ./changes { Change, Span }
+import ./pieces { Tree, size_of }
+
+// A group of changes that can't both take effect, with its span in each of the three sequences.
+pub data Conflict { source: Span, target: Span, current: Span }
+
+// What one side has in a group: its span there, and those of its elements that the source lacks.
+data Part { span: Span, added: Tree }
+
+// `has_clash` says that a change that adds elements overlaps one of the other side's.
+data Group { source: Span, target: Part, current: Part, has_clash: Bool }
+
+type Outcome = keep | put(Tree) | conflict
+
+// Reads one side's report, a group at a time. `start` and `added` are for the latest group.
+type Side {
+  source: Tree,
+  tree: Tree,
+  report: List<Change>,
+  taken: Size = 0,
+  start: Size = 0,
+  added: Tree = none,
+}
+
+const no_change = Change { before: Span { start: 0, end: 0 }, after: Span { start: 0, end: 0 } }
+
+// Returns the merged tree, in which each conflict keeps the current elements, and the conflicts.
+pub fn replay(source: Tree, target: Tree, current: Tree) -> (Tree, List<Conflict>) {
+  var target_side = Side.new(source, target), current_side = Side.new(source, current)
+
+  // Editing the current tree keeps its other nodes shared, so later comparisons stay quick.
+  var merged = current, conflicts = List<Conflict>()
+  while target_side.has_more() or current_side.has_more() {
+    group = next_group(edit target_side, edit current_side)
+    span = group.current.span
+    at = size_of(merged) - (size_of(current) - span.start)
+    match group.outcome() {
+      :keep => {}
+      :put(elements) => merged = pieces.splice(merged, at, at + span.size(), elements)
+      :conflict =>
+        conflicts.push(Conflict { source: group.source, target: group.target.span, current: span })
+    }
+  }
+
+  (merged, conflicts)
+}
+
+fn Group.outcome(self) -> Outcome {
+  if @current.has_done_all_of(@target) { return :keep }
+  if @target.has_done_all_of(@current) { return :put(@target.added) }
+  if @has_clash or (@target.added is not none and @current.added is not none) { return :conflict }
+  :put(@target.added else @current.added)
+}
+
+// Any of the source's elements that this side kept here is one that the other side removed.
+fn Part.has_done_all_of(self, other: Part) -> Bool {
+  size_of(@added) == @span.size() and has_all(@added, other.added)
+}
+
+fn has_all(tree: Tree, wanted: Tree) -> Bool {
+  // Most groups have a change from just one side, and need no comparison.
+  if wanted is none { return true }
+  if tree is none { return false }
+  changes.between(wanted, tree).all(change => change.before.size() == 0)
+}
+
+fn next_group(edit target: Side, edit current: Side) -> Group {
+  start = min(target.next_start(), current.next_start())
+  target.open(start)
+  current.open(start)
+
+  var end = start, has_clash = false
+  while min(target.next_start(), current.next_start()) <= end {
+    // Changes are taken in order, so of the other side's so far, only its last can overlap this
+    // one.
+    if target.next_start() <= current.next_start() { target.advance() } else { current.advance() }
+    if clash(target.last(), current.last()) { has_clash = true }
+    end = max(target.last().before.end, current.last().before.end)
+  }
+
+  Group {
+    source: Span { start, end },
+    target: target.part_until(end),
+    current: current.part_until(end),
+    has_clash,
+  }
+}
+
+fn clash(one: Change, other: Change) -> Bool {
+  (one.after.size() > 0 or other.after.size() > 0)
+    and one.before.start < other.before.end
+    and other.before.start < one.before.end
+}
+
+fn Side.new(source: Tree, tree: Tree) -> Side {
+  Side { source, tree, report: changes.between(source, tree) }
+}
+
+fn Side.has_more(self) -> Bool { @taken < @report.size }
+
+// Where the next change starts in the source. If there's none, it's past the reach of any group.
+fn Side.next_start(self) -> Int {
+  if @has_more() { @report[@taken].before.start } else { size_of(@source) + 1 }
+}
+
+fn Side.last(self) -> Change {
+  if @taken > 0 { @report[@taken - 1] } else { no_change }
+}
+
+// Converts a position in the source that's between the last change and the next.
+fn Side.position(self, in_source: Int) -> Int {
+  @last().after.end + (in_source - @last().before.end)
+}
+
+fn Side.open(edit self, source_start: Int) {
+  @start = @position(source_start)
+  @added = none
+}
+
+fn Side.advance(edit self) {
+  span = @report[@taken].after
+  @added = pieces.concat(@added, pieces.slice(@tree, span.start, span.end))
+  @taken += 1
+}
+
+fn Side.part_until(self, source_end: Int) -> Part {
+  Part { span: Span { start: @start, end: @position(source_end) }, added: @added }
+}
