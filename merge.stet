@@ -10,6 +10,10 @@ import ./pieces { Tree, size_of }
 // A group of changes that can't both take effect, with its span in each of the three sequences.
 pub data Conflict { source: Span, target: Span, current: Span }
 
+// If there are conflicts, a replay either changes nothing, or gives each of them one side's
+// elements and lets the other groups go through.
+pub type OnConflict = refuse | keep_current | take_target
+
 // What one side has in a group: its span there, and those of its elements that the source lacks.
 data Part { span: Span, added: Tree }
 
@@ -30,24 +34,35 @@ type Side {
 
 const no_change = Change { before: Span { start: 0, end: 0 }, after: Span { start: 0, end: 0 } }
 
-// Returns the merged tree, in which each conflict keeps the current elements, and the conflicts.
-pub fn replay(source: Tree, target: Tree, current: Tree) -> (Tree, List<Conflict>) {
+// Returns what the current tree becomes, and the conflicts.
+pub fn replay(
+  source: Tree,
+  target: Tree,
+  current: Tree,
+  on_conflict: OnConflict,
+) -> (Tree, List<Conflict>) {
   var target_side = Side.new(source, target), current_side = Side.new(source, current)
 
   // Editing the current tree keeps its other nodes shared, so later comparisons stay quick.
   var merged = current, conflicts = List<Conflict>()
   while target_side.has_more() or current_side.has_more() {
     group = next_group(edit target_side, edit current_side)
-    span = group.current.span
-    at = size_of(merged) - (size_of(current) - span.start)
-    match group.outcome() {
-      :keep => {}
-      :put(elements) => merged = pieces.splice(merged, at, at + span.size(), elements)
-      :conflict =>
-        conflicts.push(Conflict { source: group.source, target: group.target.span, current: span })
+    (in_target, in_current) = (group.target.span, group.current.span)
+    elements = match group.outcome() {
+      :keep => continue
+      :put(added) => added
+      :conflict => {
+        conflicts.push(Conflict { source: group.source, target: in_target, current: in_current })
+        if on_conflict != :take_target { continue }
+        pieces.slice(target, in_target.start, in_target.end)
+      }
     }
+
+    at = in_current.start + size_of(merged) - size_of(current)
+    merged = pieces.splice(merged, at, at + in_current.size(), elements)
   }
 
+  if on_conflict == :refuse and not conflicts.is_empty() { return (current, conflicts) }
   (merged, conflicts)
 }
 

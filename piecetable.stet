@@ -15,6 +15,7 @@ import ./storage { Storage, is_within, look_up }
 pub type Change = changes.Change
 pub type Span = changes.Span
 pub type Conflict = merge.Conflict
+pub type OnConflict = merge.OnConflict
 
 // Only claims use this.
 pub type Id = identity.Id
@@ -133,12 +134,18 @@ pub fn PieceTable.restore(edit self, snapshot: Snapshot) {
 // since `source`. To undo an edit, replay from after it to before it. To redo it, or to merge a
 // branch, replay forwards. Nothing is stored or copied.
 //
-// Returns the conflicts in order, and changes nothing if there are any. README.md has the rules.
-pub fn PieceTable.replay(edit self, source: Snapshot, target: Snapshot) -> List<Conflict> {
+// Returns the conflicts in order, which are the same whatever `on_conflict` is. By default, nothing
+// changes if there are any. README.md has the rules.
+pub fn PieceTable.replay(
+  edit self,
+  source: Snapshot,
+  target: Snapshot,
+  on_conflict: OnConflict = :refuse,
+) -> List<Conflict> {
   require @covers(source), @covers(target)
 
-  (merged, conflicts) = merge.replay(source.tree, target.tree, @tree)
-  if conflicts.is_empty() { @tree = merged }
+  (merged, conflicts) = merge.replay(source.tree, target.tree, @tree, on_conflict)
+  @tree = merged
   conflicts
 }
 

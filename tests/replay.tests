@@ -1,5 +1,5 @@
 // Examples of undoing, redoing and merging by a replay.
-import piecetable { Change, Conflict, PieceTable, Snapshot, Span }
+import piecetable { Change, Conflict, OnConflict, PieceTable, Snapshot, Span }
 
 type Document = PieceTable<u8>
 
@@ -100,4 +100,64 @@ test "a replay to a slice removes what's outside it" {
   write(edit table, 2, 2, "X")
   expect table.replay(a, a.slice(1, 4)) == []
   expect text_of(table) == "bXcd"
+}
+
+test "each choice gets the same conflicts, and decides what becomes of them" {
+  var table = document("abcdefgh")
+  a = table.snapshot()
+  write(edit table, 7, 8, "Z")
+  write(edit table, 2, 4, "XXX")
+  b = table.snapshot()
+  table.restore(a)
+  write(edit table, 3, 5, "y")
+  write(edit table, 0, 0, "12")
+
+  choice = each(OnConflict.all)
+  expect table.replay(a, b, choice) == [conflict((2, 5), (2, 6), (4, 6))]
+  expect text_of(table) == match choice {
+    :refuse => "12abcyfgh"
+    :keep_current => "12abcyfgZ"
+    :take_target => "12abXXXefgZ"
+  }
+}
+
+test "two inserts at one place conflict, even if their values are the same" {
+  var table = document("abcdef")
+  a = table.snapshot()
+  write(edit table, 3, 3, "X")
+  b = table.snapshot()
+  table.restore(a)
+  write(edit table, 3, 3, "X")
+  before = table.snapshot()
+
+  expect table.replay(a, b) == [conflict((3, 3), (3, 4), (3, 4))]
+  expect before.changes_to(table.snapshot()) == []
+}
+
+test "changes that touch through others are one conflict" {
+  var table = document("abcdef")
+  a = table.snapshot()
+  table.delete(3, 4)
+  write(edit table, 1, 2, "X")
+  c = table.snapshot()
+  table.restore(a)
+  write(edit table, 4, 5, "Y")
+  table.delete(2, 3)
+
+  choice = each(OnConflict.all)
+  expect table.replay(a, c, choice) == [conflict((1, 5), (1, 4), (1, 4))]
+  expect text_of(table) == if choice == :take_target { "aXcef" } else { "abdYf" }
+}
+
+test "by default, one conflict holds back the other changes too" {
+  var table = document("abc")
+  a = table.snapshot()
+  write(edit table, 3, 3, "Z")
+  write(edit table, 0, 0, "X")
+  b = table.snapshot()
+  table.restore(a)
+  write(edit table, 3, 3, "!")
+
+  expect table.replay(a, b) == [conflict((3, 3), (4, 5), (3, 4))]
+  expect text_of(table) == "abc!"
 }
