@@ -1,5 +1,5 @@
 // Makes the same edits to a table and to a plain list, through the package's public calls alone.
-import piecetable { Change, PieceTable, Snapshot, Span }
+import piecetable { Change, Conflict, OnConflict, PieceTable, Snapshot, Span }
 import random
 
 // A step's numbers are reduced to fit the sequence as it is then.
@@ -13,6 +13,7 @@ type Step =
   | save_slice(u16, u16)
   | restore(u16)
   | paste(u16, u16, u16, u8)
+  | replay(u16, u16, OnConflict)
 
 // The plain list numbers each element as it's inserted or pasted, to tell which ones are unchanged.
 data Entry { value: Int, serial: Int }
@@ -84,6 +85,8 @@ fn Trial.take_step(edit self, step: Step) {
       @table.paste(at, saved.snapshot.slice(start, end))
       @replace_in_model(at, at, values_of(saved.model[start..end]))
     }
+    :replay(source, target, choice) =>
+      @replay(@saved[Int(source) % @saved.size], @saved[Int(target) % @saved.size], choice)
   }
 }
 
@@ -150,6 +153,110 @@ fn Trial.check_reports(self) {
   }
 }
 
+fn without(entries: [Entry], others: [Entry]) -> List<Entry> {
+  unwanted = Set.of(others)
+  entries.filter(entry => not unwanted.has(entry))
+}
+
+// The groups' spans in the source.
+fn expected_groups(changes: [Change]) -> List<Span> {
+  var groups = List<Span>()
+  for span in changes.map(change => change.before).sorted_by(span => span.start) {
+    if groups.last() is some(last) and span.start <= last.end {
+      groups[groups.size - 1] = Span { start: last.start, end: max(last.end, span.end) }
+    } else {
+      groups.push(span)
+    }
+  }
+
+  groups
+}
+
+// What one side did in a group.
+data Work {
+  changes: List<Change>,
+  span: Span,
+  entries: List<Entry>,
+  added: List<Entry>,
+  removed: List<Entry>,
+}
+
+fn growth(changes: [Change]) -> Int {
+  changes.sum(change => change.after.size() - change.before.size())
+}
+
+fn Work.new(source: [Entry], side: [Entry], report: [Change], group: Span) -> Work {
+  changes = report.filter(change => group.start <= change.before.start <= group.end)
+  start = group.start + growth(report.filter(change => change.before.start < group.start))
+  end = start + group.size() + growth(changes)
+  (was, entries) = (source[group.start..group.end], side[start..end])
+  (added, removed) = (without(entries, was), without(was, entries))
+  Work { changes, span: Span { start, end }, entries, added, removed }
+}
+
+fn Work.has_done_all_of(self, other: Work) -> Bool {
+  other.added.all(entry => @entries.has(entry))
+    and not other.removed.any(entry => @entries.has(entry))
+}
+
+fn Work.adds_over(self, other: Work) -> Bool {
+  adding = @changes.filter(change => change.after.size() > 0).map(change => change.before)
+  adding.any(span => other.changes.any(change => overlap(span, change.before)))
+}
+
+fn overlap(one: Span, other: Span) -> Bool { one.start < other.end and other.start < one.end }
+
+// The three rules, as README.md words them. A conflict is none.
+fn expected_outcome(target: Work, current: Work) -> List<Entry>? {
+  if target.has_done_all_of(current) { return target.entries }
+  if current.has_done_all_of(target) { return current.entries }
+  if target.added.size > 0 and current.added.size > 0 { return none }
+  if target.adds_over(current) or current.adds_over(target) { return none }
+  without(
+    target.entries + without(current.entries, target.entries),
+    target.removed + current.removed,
+  )
+}
+
+fn expected_replay(
+  source: [Entry],
+  target: [Entry],
+  current: [Entry],
+  choice: OnConflict,
+) -> (List<Entry>, List<Conflict>) {
+  (to_target, to_current) = (expected_changes(source, target), expected_changes(source, current))
+  var merged = List<Entry>(), conflicts = List<Conflict>(), done = 0
+  for group in expected_groups(to_target + to_current) {
+    theirs = Work.new(source, target, to_target, group)
+    ours = Work.new(source, current, to_current, group)
+    merged.extend(source[done..group.start])
+    done = group.end
+    if expected_outcome(theirs, ours) is some(entries) {
+      merged.extend(entries)
+    } else {
+      conflicts.push(Conflict { source: group, target: theirs.span, current: ours.span })
+      merged.extend(if choice == :take_target { theirs.entries } else { ours.entries })
+    }
+  }
+
+  if choice == :refuse and conflicts.size > 0 { return (current, conflicts) }
+  (merged + source[done..], conflicts)
+}
+
+fn Trial.replay(edit self, source: Saved, target: Saved, choice: OnConflict) {
+  (merged, conflicts) = expected_replay(source.model, target.model, @model, choice)
+  expect @table.replay(source.snapshot, target.snapshot, choice) == conflicts
+
+  // This checks the three rules themselves: they lose no element, and repeat none.
+  if conflicts.is_empty() {
+    kept = without(@model, without(source.model, target.model))
+    wanted = Set.of(kept + without(target.model, source.model))
+    expect Set.of(merged) == wanted and merged.size == wanted.size
+  }
+
+  @model = merged
+}
+
 test "contents, snapshots and reports agree with a plain list" (size: u8, steps: List<Step>) {
   var trial = Trial.new(size)
   for step in steps {
@@ -183,4 +290,52 @@ test "they do after a long series of edits too" {
 
   trial.check_snapshots()
   trial.check_reports()
+}
+
+// Generated steps seldom have two branches edit the same place. Here the sequence is short and each
+// state is saved, so most replays do, and their results are replayed in turn.
+test "and when branches of a short sequence are merged again and again" {
+  var rng = random.new(each(0..100)), trial = Trial.new(8)
+  for _ in 0..40 {
+    (one, other) = (u16(rng.below(60_000)), u16(rng.below(60_000)))
+    count = Count(u8(1 + rng.below(3)))
+    trial.take_step(match rng.below(20) {
+      0..=2 => :insert(one, count)
+      3..=5 => :delete(one, count)
+      6 => :replace(one, one + 1, count)
+      7 => :paste(one, other, other, count)
+      8 => :save_slice(one, other)
+      9..=11 => :restore(one)
+      else => :replay(one, other, OnConflict.all[rng.below(3)])
+    })
+
+    trial.check_contents()
+    trial.check_reports()
+    trial.take_step(:save)
+  }
+
+  trial.check_snapshots()
+}
+
+// One table's snapshots all keep to one order, so this is every way for three of them to share five
+// elements.
+test "every replay among the subsequences of five elements agrees with a plain list" {
+  var trial = Trial.new(5)
+  for mask in 1..32 {
+    trial.take_step(:restore(0))
+    for at in reverse 0..5 {
+      if ((mask >> at) & 1) == 1 { trial.take_step(:delete(u16(at), 1)) }
+    }
+
+    trial.take_step(:save)
+  }
+
+  (source, choice) = (u16(each(0..32)), each(OnConflict.all))
+  for target in 0..32 {
+    for current in 0..32 {
+      trial.take_step(:restore(u16(current)))
+      trial.take_step(:replay(source, u16(target), choice))
+      trial.check_contents()
+    }
+  }
 }
