@@ -36,6 +36,17 @@ test "elements that can't be copied can be edited and read" {
   expect table.runs().flat_map(run => run.map(ticket => ticket.number)) == [3, 2]
 }
 
+test "a replay brings back elements that can't be copied, and stores nothing" {
+  var table = PieceTable<Ticket>.new([Ticket { number: 1 }, Ticket { number: 2 }])
+  first = table.snapshot()
+  table.delete(0, 1)
+  second = table.snapshot()
+  table.insert(1, [Ticket { number: 3 }])
+  expect table.replay(second, first) == []
+  expect table.runs().flat_map(run => run.map(ticket => ticket.number)) == [1, 2, 3]
+  expect table.storage.size == 3
+}
+
 test "a long run of typing is one piece, which reads across blocks of storage" {
   var table = PieceTable<Int>.new([0, 3001])
   for n in 1..=3000 { table.insert(n, [n]) }
@@ -161,6 +172,8 @@ type Misuse =
   | read_foreign
   | paste_past_end
   | paste_foreign
+  | replay_from_foreign
+  | replay_to_foreign
 
 fn commit(misuse: Misuse) {
   var table = table_of("abc")
@@ -176,6 +189,8 @@ fn commit(misuse: Misuse) {
     :paste_past_end => table.paste(4, table.snapshot())
     :paste_foreign => table.paste(0, foreign)
     :read_foreign => _ = table.get_in(foreign, 0)
+    :replay_from_foreign => _ = table.replay(foreign, table.snapshot())
+    :replay_to_foreign => _ = table.replay(table.snapshot(), foreign)
   }
 }
 

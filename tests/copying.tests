@@ -48,3 +48,14 @@ test "rearranging and reading copy no element" {
   expect_no_copy(() => expect table.runs().size == 4 and table.runs_of(first).size == 1)
   expect_no_copy(() => expect first.changes_to(table.snapshot()).size == 4)
 }
+
+test "a replay copies no element" {
+  var table = PieceTable.new(elements(100))
+  first = table.snapshot()
+  table.delete(50, 60)
+  table.delete(10, 20)
+  second = table.snapshot()
+  table.insert(10, elements(1))
+  expect_no_copy(() => expect table.replay(second, first, :take_target).size == 1)
+  expect first.changes_to(table.snapshot()) == []
+}

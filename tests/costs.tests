@@ -38,6 +38,7 @@ table Call         | fixed: Int | per_level: Int {
   read_window      | 1000       | 70
   compare_same     | 1000       | 200
   compare_one_edit | 2000       | 2000
+  replay_one_edit  | 4000       | 2500
 }
 
 fn Call.limit(self, levels: Int) -> Int { @fixed + @per_level * levels }
@@ -68,6 +69,7 @@ fn steps_of(call: Call, edit table: PieceTable<u8>, at: Int) -> Int {
     :read_window => _ = table.list_of(first.slice(max(at - 3, 0), at))
     :compare_same => _ = first.changes_to(first)
     :compare_one_edit => _ = first.changes_to(edited)
+    :replay_one_edit => _ = table.replay(first, edited)
   })
 
   table.restore(first)
@@ -135,6 +137,60 @@ test "comparing takes steps for each piece that only one of the snapshots has" {
   table.delete(30_000, 30_000 + 3 * deleted)
   limit = Call.compare_one_edit.limit(16) + 400 * deleted
   expect steps(() => expect first.changes_to(table.snapshot()).size == 1) <= limit
+}
+
+test "undoing an edit takes steps for the edits since, and leaves the other pieces shared" {
+  var table = fragmented(16, 3)
+  first = table.snapshot()
+  table.insert(1, [1])
+  second = table.snapshot()
+  edits = each(1, 10, 100)
+  for i in 1..=edits { table.insert(first.size() * i / (edits + 1), [1]) }
+  last = table.snapshot()
+
+  limit = (edits + 1) * Call.replay_one_edit.limit(16)
+  expect steps(() => expect table.replay(second, first) == []) <= limit
+  expect steps(() => expect last.changes_to(table.snapshot()).size == 1)
+    <= Call.compare_one_edit.limit(16)
+}
+
+// Two branches that each make the same kind of edit at every fourth element. Edits that touch make
+// one group of the whole sequence.
+type Branches = apart | same_inserts | rival_inserts | touching_deletes | touching_replaces
+
+test "a merge takes about the steps of comparing the three sequences and making its edits" {
+  var table = fragmented(12, 4)
+  source = table.snapshot()
+  branches = each(Branches.all)
+  edit_steps = steps(
+    () => for i in reverse 0..4096 {
+      match branches {
+        :apart | :same_inserts | :rival_inserts => table.insert(4 * i, [1])
+        :touching_deletes => table.delete(4 * i, 4 * i + 2)
+        :touching_replaces => table.replace(4 * i, 4 * i + 2, [1])
+      }
+    }
+  )
+
+  target = table.snapshot()
+  if branches != :same_inserts { table.restore(source) }
+  for i in reverse 0..4096 {
+    match branches {
+      :apart => table.insert(4 * i + 2, [1])
+      :same_inserts => table.insert(5 * i, [1])
+      :rival_inserts => table.insert(4 * i, [1])
+      :touching_deletes | :touching_replaces => table.delete(4 * i + 2, 4 * i + 4)
+    }
+  }
+
+  current = table.snapshot()
+  compare_steps = steps(() => {
+    _ = (source.changes_to(target), source.changes_to(current), target.changes_to(current))
+  })
+
+  is_one_group = branches is :touching_deletes | :touching_replaces
+  limit = compare_steps + if is_one_group { 0 } else { edit_steps }
+  expect steps(() => _ = table.replay(source, target, :take_target)) <= 2 * limit
 }
 
 test "calls that visit every piece take a few steps for each" {

@@ -1,0 +1,50 @@
+// Times a merge of two branches of 100,000 edits each, and then undoing keystrokes in the result.
+import piecetable { PieceTable }
+
+const length = 10_000_000
+
+fn check(is_right: Bool, what: Str) {
+  if not is_right { panic("wrong: {what}") }
+}
+
+fn check_time(what: Str, work: fn()) {
+  start = Clock.monotonic()
+  work()
+  taken = Clock.monotonic() - start
+  Console.print("{what} took {taken}")
+  if taken >= 2s { panic("{what} should take under 2s") }
+}
+
+fn insert_every_100(edit table: PieceTable<u8>, offset: Int) {
+  for i in reverse 0..length / 100 { table.insert(100 * i + offset, [1]) }
+}
+
+fn main() {
+  var table = PieceTable.new(List.filled(length, u8(0)))
+  original = table.snapshot()
+  insert_every_100(edit table, 0)
+  branch = table.snapshot()
+  table.restore(original)
+  insert_every_100(edit table, 50)
+
+  check_time(
+    "the merge",
+    () => check(table.replay(original, branch) == [], "the merge's conflicts"),
+  )
+  check(table.size() == 10_200_000, "the size after merging")
+  check(original.changes_to(table.snapshot()).size == 200_000, "the report after merging")
+
+  check_time(
+    "undoing 10,000 keystrokes",
+    () => for _ in 0..10_000 {
+      before = table.snapshot()
+      table.insert(1000, [2])
+      after = table.snapshot()
+      table.insert(5_000_000, [3])
+      check(table.replay(after, before) == [], "an undo's conflicts")
+    },
+  )
+
+  check(table.size() == 10_210_000, "the size after undoing")
+  check(not table.runs().any(run => run.has(2)), "the elements that were undone")
+}
