@@ -1,5 +1,5 @@
 # piecetable
-Edits long sequences of any element type, such as a document's characters or a track's samples, by rearranging pieces that point into append-only storage. Snapshots cost almost nothing and stay valid through every later edit, and any two can be compared for the spans that changed.
+Edits long sequences of any element type, such as a document's characters or a track's samples, by rearranging pieces that point into append-only storage. Snapshots cost almost nothing and stay valid through every later edit, and any two can be compared for the spans that changed. Those changes can be replayed, to undo one earlier edit or to merge a branch.
 
 Add it to a program with `stet add PATH/TO/THIS/FOLDER local/piecetable`.
 
@@ -34,6 +34,58 @@ fn main() {
 ```
 demo/main.stet shows undo and redrawing in a text editor, and splicing in an audio editor.
 
+## Undoing and merging
+`replay(source, target)` makes the changes from one snapshot to another in the current sequence, and keeps the work done since. To undo an edit, replay from after it to before it. To redo it, or to merge a branch, replay forwards. Any two of the table's snapshots or slices will do.
+
+```stet
+import local/piecetable { PieceTable, Snapshot, Span }
+
+fn text_at(table: PieceTable<u8>, snapshot: Snapshot, span: Span) -> Text {
+  table.list_of(snapshot.slice(span.start, span.end)).utf8_lossy()
+}
+
+fn main() {
+  var table = PieceTable.new(copy "the quick fox".bytes, id: 1)
+  first = table.snapshot()
+  table.replace(4, 9, copy "sly".bytes)
+  second = table.snapshot()
+  table.insert(11, copy " naps".bytes)
+  branch = table.snapshot()
+
+  // Undo the first edit, and keep the second.
+  if not table.replay(second, first).is_empty() { Console.print("a later edit is in the way") }
+  Console.print(table.list().utf8_lossy())  // the quick fox naps
+
+  // Edit the same word another way, and merge the branch. That's refused, so nothing changes.
+  table.restore(first)
+  table.replace(4, 9, copy "red".bytes)
+  for conflict in table.replay(first, branch) {
+    was = text_at(table, first, conflict.source)
+    theirs = text_at(table, branch, conflict.target)
+    ours = text_at(table, table.snapshot(), conflict.current)
+    Console.print("{was}: {theirs} or {ours}?")  // quick: sly or red?
+  }
+
+  _ = table.replay(first, branch, :keep_current)
+  Console.print(table.list().utf8_lossy())  // the red fox naps
+}
+```
+
+There are two sides: the report from the source to the target, and the one from the source to the current sequence. Elements are told apart by which ones they are, and never by value. Changes whose spans in the source overlap or touch, directly or through other changes, form a group. For each group, the first rule that fits decides:
+1. If one side has every element that the other added there, and none that the other removed, its elements stand. So a change that only one side made goes through.
+2. The group is a conflict if both sides add elements, or if a change that adds elements overlaps one of the other side's. Two spans overlap when each starts before the other ends.
+3. Otherwise what either side removed is gone, and what either added is there.
+
+The call returns every `Conflict` in order, each with its whole group's span in the `source`, in the `target`, and in the `current` sequence as it was before the call. The list is the same for each `OnConflict`:
+
+| `on_conflict` | If there are conflicts |
+|-|-|
+| `:refuse`, the default | The sequence isn't changed at all. |
+| `:keep_current` | Each keeps the current sequence's elements, and the other groups go through. |
+| `:take_target` | Each gets the target's elements, and the other groups go through. |
+
+Elements that a replay brings in are the same ones as in the target, so an edit that was undone isn't a change.
+
 ## Calls
 Positions count from 0, and a range leaves out its end. As with a List, an edit or a slice that's out of range panics. Below, p is the number of pieces, and an insert or a delete adds two at most.
 
@@ -43,6 +95,7 @@ Positions count from 0, and a range leaves out its end. As with a List, an edit 
 | `insert(at, elements)`, `delete(start, end)`, `replace(start, end, elements)` | Edit the sequence. | log p, plus the elements inserted |
 | `paste(at, snapshot)` | Inserts a snapshot's or a slice's elements, without storing them again. | log p, plus the pieces pasted |
 | `snapshot()`, `restore(snapshot)` | Save the sequence, and go back or forward to a saved one. | constant |
+| `replay(source, target, on_conflict)` | Makes the changes between two snapshots, and returns the conflicts. It stores and copies nothing. | comparing the three sequences, plus log p for each change |
 | `slice(start, end)` | Saves part of the sequence. A slice is a Snapshot too. | log p |
 | `size()` | Counts the elements. | constant |
 | `covers(snapshot)` | Says whether the table accepts a snapshot. | constant |
@@ -60,7 +113,7 @@ To apply a report to a copy of the first snapshot, take each change in turn, and
 
 The times leave out two things that earlier calls pay for: freeing the pieces that nothing refers to any more, and now and then doubling the list of storage's blocks, which moves no element.
 
-- **Give each table an id of its own.** `paste`, `restore`, `get_in`, `runs_of` and `list_of` panic on a snapshot or a slice whose id isn't the table's, even an empty one, and `covers` is false for it. `changes_to` panics on two whose ids differ.
+- **Give each table an id of its own.** `paste`, `restore`, `replay`, `get_in`, `runs_of` and `list_of` panic on a snapshot or a slice whose id isn't the table's, even an empty one, and `covers` is false for it. `changes_to` panics on two whose ids differ.
 - **Two tables with the same id can't be told apart,** and that includes two that were given none. With the other's snapshot, each either panics or reads the wrong elements, and a report on a snapshot of each means nothing.
 - **Deleted elements keep occupying storage** until the table is dropped. To reclaim it, start a new table from `list()`, and drop the old table's snapshots. The new table needs a new id, or it may accept them and read the wrong elements.
 - **Storage can hold more memory than its elements need.** Two kinds of list keep their spare room, so that they needn't be copied: the one that you give `new`, and one of over 65,536 elements that you give `insert` or `replace`. Call `shrink_to_fit` on those first if they were once much longer. Any other list's elements are moved once on their way in, and its spare room is freed. A table that has stored anything has room for 1,024 elements at least.
@@ -76,7 +129,7 @@ The pieces are in a balanced tree whose nodes are shared between snapshots. Neig
 
 **Ids**
 - A table keeps the id that it was given, and after any series of calls, no table with another id covers any of its snapshots or slices.
-- `paste`, `restore`, `get_in`, `runs_of`, `list_of` and `changes_to` never return when the ids differ. That rule is checked on every call.
+- `paste`, `restore`, `replay`, `get_in`, `runs_of`, `list_of` and `changes_to` never return when the ids differ. That rule is checked on every call.
 
 **Reports**
 - For two snapshots of one table, applying a report to the first yields the second, and the two are the same outside the reported spans.

@@ -22,13 +22,24 @@ check_release() {
   fi
 }
 
-awk '/^```/ { is_code = /stet/; next } is_code' "$package/README.md" | check_release \
+# Prints README.md's program number $1.
+readme_example() {
+  awk -v wanted="$1" '/^```/ { is_code = /stet/ && ++seen == wanted; next } is_code' \
+    "$package/README.md"
+}
+
+readme_example 1 | check_release \
 '[10, 11, 12, 20, 40]
 1..1 became 1..3
 2..3 became 4..4
 [30, 40, 10, 11, 12, 20, 40]
 [10, 20, 30, 40]
 [50, 10, 20]'
+
+readme_example 2 | check_release \
+'the quick fox naps
+quick: sly or red?
+the red fox naps'
 
 # Generic code is checked again for each type of element, so this makes every call on each kind.
 check_release 'done' <<'END'
@@ -46,7 +57,9 @@ fn use_every_call<T: Owned>(make: fn() -> T) -> PieceTable<T> {
   table.delete(2, 3)
   table.paste(2, first.slice(0, 1))
   table.restore(table.slice(1, 3))
+  conflicts = table.replay(first, first.slice(0, 0), :keep_current)
   is_right = table.size() == 2
+    and conflicts.is_empty()
     and table.covers(first)
     and table.get(1) is not none
     and table.get_in(first, 2) is none
