@@ -40,3 +40,93 @@ pub spec fn in_same_order(a: [Id], b: [Id]) -> Bool {
 pub spec fn are_aligned(a: [Id], b: [Id]) -> Bool {
   has_no_repeats(a) and has_no_repeats(b) and in_same_order(a, b)
 }
+
+// An order is a list of every id that a table has issued, including those that were deleted. A
+// replay can put two ids together for the first time, so it isn't enough that each two snapshots
+// are aligned: x before y, y before z and z before x would be. They all have to follow one order.
+pub spec fn follows(ids: [Id], order: [Id]) -> Bool {
+  (every id in ids { rank(order, id) >= 0 }) and every j in 0..ids.size {
+    every i in 0..j { rank(order, ids[i]) < rank(order, ids[j]) }
+  }
+}
+
+// An id's place in an order, or -1 if it has none.
+pub spec fn rank(order: [Id], id: Id) -> Int {
+  opaque
+
+  claim -1 <= result < order.size
+  claim if result >= 0 { order[result] == id }
+
+  order.find_where(other => other == id) else -1
+}
+
+// The order once `added` has been inserted at a position of `ids`.
+pub spec fn with_added(order: [Id], ids: [Id], at: Int, added: [Id]) -> [Id] {
+  require 0 <= at <= ids.size
+
+  place = place_after(order, ids, at)
+  order[..place] + added + order[place..]
+}
+
+spec fn place_after(order: [Id], ids: [Id], at: Int) -> Int {
+  require 0 <= at <= ids.size
+
+  if at == 0 { 0 } else { rank(order, ids[at - 1]) + 1 }
+}
+
+pub proof fn followers_are_aligned(a: [Id], b: [Id], order: [Id]) {
+  about follows(a, order), follows(b, order)
+  claim if follows(a, order) and follows(b, order) { are_aligned(a, b) }
+}
+
+// An edit's new ids fit into the order, and leave the others as they were.
+pub proof fn edit_extends_order(order: [Id], ids: [Id], start: Int, end: Int, added: [Id]) {
+  require 0 <= start <= end <= ids.size, follows(ids, order)
+  require has_no_repeats(added), every id in added { not order.has(id) }
+
+  spec longer = with_added(order, ids, start, added)
+  claim follows(ids[..start] + added + ids[end..], longer)
+  claim extends(longer, order)
+
+  place = place_after(order, ids, start)
+  prove every i, id in added { rank(longer, id) == place + i } by {
+    rank_after_insert(order, place, added, id)
+    prove rank(added, id) == i by { unfold rank(added, id) }
+  }
+
+  prove every id in order {
+    rank(longer, id) == rank(order, id) + if rank(order, id) < place { 0 } else { added.size }
+  } by {
+    rank_after_insert(order, place, added, id)
+  }
+
+  prove every i, id in ids {
+    rank(longer, id) == rank(order, id) + if i < start { 0 } else { added.size }
+  }
+}
+
+// Any list that follows `order` follows `longer` too.
+pub spec fn extends(longer: [Id], order: [Id]) -> Bool {
+  every one in order {
+    rank(longer, one) >= rank(order, one) and every other in order {
+      if rank(order, one) < rank(order, other) { rank(longer, one) < rank(longer, other) }
+    }
+  }
+}
+
+pub proof fn still_follows(ids: [Id], order: [Id], longer: [Id]) {
+  require follows(ids, order), extends(longer, order)
+  claim follows(ids, longer)
+}
+
+proof fn rank_after_insert(order: [Id], place: Int, added: [Id], id: Id) {
+  require 0 <= place <= order.size, not (order.has(id) and added.has(id))
+  claim rank(order[..place] + added + order[place..], id)
+    == if added.has(id) {
+      place + rank(added, id)
+    } else if rank(order, id) < place {
+      rank(order, id)
+    } else {
+      rank(order, id) + added.size
+    }
+}

@@ -7,7 +7,7 @@
 pub module
 
 import ./changes
-import ./identity { addresses_of, are_aligned }
+import ./identity { addresses_of, are_aligned, follows, with_added }
 import ./merge
 import ./pieces { Piece, Tree, ids_of }
 import ./storage { Storage, is_within, look_up }
@@ -26,13 +26,15 @@ pub unique type PieceTable<T: Owned> {
   storage: Storage<T>,
   tree: Tree,
   last_stamp: Size,
+  order: ProofOnly<List<Id>>,
 }
   claim is_within(pieces.addresses(@tree), @storage.size)
+  claim every id in @order { id.address < @storage.size and id.stamp <= @last_stamp }
   claim every pub method { @id == old @id }
   // Storage is append-only.
   claim every pub method { (old self).stored().is_prefix_of(@stored()) }
-  // Only `restore` brings an id back. So no edit repeats one, or puts two in a different order.
-  claim every pub method except [restore] {
+  // Only `restore` and `replay` bring an id back. No other edit repeats one, or reorders two.
+  claim every pub method except [restore, replay] {
     every snapshot: Snapshot {
       if (old self).is_aligned_with(snapshot) { @is_aligned_with(snapshot) }
     }
@@ -52,7 +54,8 @@ pub fn PieceTable.new(take contents: List<T>, id: Int = 0) -> PieceTable<T> {
 
   storage = Storage.new(contents)
   tree = pieces.span(0, storage.size)
-  PieceTable { id, storage, tree, last_stamp: 0 }
+  proof identity.edit_extends_order([], [], 0, 0, pieces.ids(tree))
+  PieceTable { id, storage, tree, last_stamp: 0, order: proof_only(pieces.ids(tree)) }
 }
 
 pub fn PieceTable.size(self) -> Size {
@@ -87,8 +90,10 @@ pub fn PieceTable.replace(edit self, start: Int, end: Int, take elements: List<T
 
   address = @storage.size
   @storage.append(elements)
-  @tree = pieces.splice(@tree, start, end, pieces.span(address, @storage.size))
-  proof edit_keeps_alignment(old self, self, start, end)
+  added = pieces.span(address, @storage.size)
+  @order = proof_only(with_added(@order, pieces.ids(@tree), start, pieces.ids(added)))
+  @tree = pieces.splice(@tree, start, end, added)
+  proof edit_keeps_alignment(old self, self, start, end, pieces.ids(added))
 }
 
 // Inserts the elements of a slice or a snapshot at a position. Nothing is stored or copied, and the
@@ -99,8 +104,9 @@ pub fn PieceTable.paste(edit self, at: Int, clip: Snapshot) {
   claim @is_edit_of(old self, at, at)
 
   pasted = pieces.restamp(clip.tree, edit @last_stamp)
+  @order = proof_only(with_added(@order, pieces.ids(@tree), at, pieces.ids(pasted)))
   @tree = pieces.splice(@tree, at, at, pasted)
-  proof edit_keeps_alignment(old self, self, at, at)
+  proof edit_keeps_alignment(old self, self, at, at, pieces.ids(pasted))
 }
 
 // Saves the sequence as it is now, in constant time.
@@ -288,9 +294,13 @@ pub spec fn PieceTable.is_edit_of(self, earlier: PieceTable<T>, start: Int, end:
 
 // True of each of the table's own snapshots, as proved.stet shows.
 pub spec fn PieceTable.is_aligned_with(self, snapshot: Snapshot) -> Bool {
-  are_aligned(snapshot.ids(), @ids())
-    and (every id in snapshot.ids() { @has_issued(id) })
-    and (every id in @ids() { @has_issued(id) })
+  claim if result {
+    are_aligned(snapshot.ids(), @ids())
+      and (every id in snapshot.ids() { @has_issued(id) })
+      and (every id in @ids() { @has_issued(id) })
+  }
+
+  follows(snapshot.ids(), @order) and follows(@ids(), @order)
 }
 
 // The two snapshots are of one table, and use the same stored elements everywhere outside the
@@ -326,9 +336,16 @@ proof fn edit_keeps_alignment<T: Owned>(
   later: PieceTable<T>,
   start: Int,
   end: Int,
+  added: [Id],
 ) {
-  require 0 <= start <= end <= earlier.size(), later.is_edit_of(earlier, start, end)
+  require 0 <= start <= end <= earlier.size()
+  require identity.has_no_repeats(added), every id in added { not earlier.has_issued(id) }
+  require later.ids() == spliced(earlier.ids(), start, end, added)
+  require later.order == with_added(earlier.order, earlier.ids(), start, added)
   claim every snapshot: Snapshot {
     if earlier.is_aligned_with(snapshot) { later.is_aligned_with(snapshot) }
+  } by {
+    identity.edit_extends_order(earlier.order, earlier.ids(), start, end, added)
+    identity.still_follows(snapshot.ids(), earlier.order, later.order)
   }
 }
