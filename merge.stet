@@ -4,8 +4,10 @@
 // each of the source's elements in a group was removed by one side or the other, and unless the
 // group is a conflict, all that's left of it is what was added.
 
+part proofs/merge
+
 import ./changes { Change, Span }
-import ./pieces { Tree, size_of }
+import ./pieces { Tree, ids, size_of }
 
 // A group of changes that can't both take effect, with its span in each of the three sequences.
 pub data Conflict { source: Span, target: Span, current: Span }
@@ -31,6 +33,9 @@ type Side {
   start: Size = 0,
   added: Tree = none,
 }
+  claim changes.is_report(ids(@source), ids(@tree), @report)
+  claim @taken <= @report.size
+  claim every id in ids(@added) { ids(@tree).has(id) }
 
 const no_change = Change { before: Span { start: 0, end: 0 }, after: Span { start: 0, end: 0 } }
 
@@ -41,11 +46,19 @@ pub fn replay(
   current: Tree,
   on_conflict: OnConflict,
 ) -> (Tree, List<Conflict>) {
+  claim every id in ids(result.0) { ids(target).has(id) or ids(current).has(id) }
+
   var target_side = Side.new(source, target), current_side = Side.new(source, current)
 
   // Editing the current tree keeps its other nodes shared, so later comparisons stay quick.
   var merged = current, conflicts = List<Conflict>()
   while target_side.has_more() or current_side.has_more() {
+    spec done = reached(target_side, current_side) + current_side.shift()
+
+    invariant are_between_groups(target_side, current_side)
+    invariant size_of(merged) >= size_of(current) - done
+    invariant every id in ids(merged) { ids(target).has(id) or ids(current).has(id) }
+
     group = next_group(edit target_side, edit current_side)
     (in_target, in_current) = (group.target.span, group.current.span)
     elements = match group.outcome() {
@@ -86,17 +99,45 @@ fn has_all(tree: Tree, wanted: Tree) -> Bool {
 }
 
 fn next_group(edit target: Side, edit current: Side) -> Group {
+  proved require are_between_groups(target, current), target.has_more() or current.has_more()
+  claim are_between_groups(target, current) and reached(target, current) == result.source.end
+  claim reached(old target, old current) <= result.source.start
+  claim result.source.end <= size_of(target.source)
+  claim target.has_read(old target, result.source, result.target)
+  claim current.has_read(old current, result.source, result.current)
+
+  proof {
+    read_report(target)
+    read_report(current)
+  }
+
   start = min(target.next_start(), current.next_start())
   target.open(start)
   current.open(start)
 
   var end = start, has_clash = false
   while min(target.next_start(), current.next_start()) <= end {
+    invariant end == max(start, reached(target, current)) and end <= size_of(target.source)
+    invariant target.start <= max(start, target.last().before.end) + target.shift()
+    invariant current.start <= max(start, current.last().before.end) + current.shift()
+    invariant start <= min(target.next_start(), current.next_start())
+    invariant start == min(target.next_start(), current.next_start())
+      or start <= reached(target, current)
+
+    proof {
+      read_report(target)
+      read_report(current)
+    }
+
     // Changes are taken in order, so of the other side's so far, only its last can overlap this
     // one.
     if target.next_start() <= current.next_start() { target.advance() } else { current.advance() }
     if clash(target.last(), current.last()) { has_clash = true }
     end = max(target.last().before.end, current.last().before.end)
+    proof {
+      read_report(target)
+      read_report(current)
+    }
   }
 
   Group {
@@ -130,20 +171,31 @@ fn Side.last(self) -> Change {
 
 // Converts a position in the source that's between the last change and the next.
 fn Side.position(self, in_source: Int) -> Int {
+  proved require @is_at(in_source)
+  claim 0 <= result <= size_of(@tree)
+
+  proof read_report(self)
   @last().after.end + (in_source - @last().before.end)
 }
 
 fn Side.open(edit self, source_start: Int) {
+  proved require @is_at(source_start)
+
   @start = @position(source_start)
   @added = none
 }
 
 fn Side.advance(edit self) {
+  proved require @has_more()
+
+  proof read_report(self)
   span = @report[@taken].after
   @added = pieces.concat(@added, pieces.slice(@tree, span.start, span.end))
   @taken += 1
 }
 
 fn Side.part_until(self, source_end: Int) -> Part {
+  proved require @is_at(source_end), @start <= source_end + @shift()
+
   Part { span: Span { start: @start, end: @position(source_end) }, added: @added }
 }
