@@ -7,6 +7,7 @@
 part proofs/merge
 
 import ./changes { Change, Span }
+import ./identity { Id, are_aligned, follows }
 import ./pieces { Tree, ids, size_of }
 
 // A group of changes that can't both take effect, with its span in each of the three sequences.
@@ -34,6 +35,9 @@ type Side {
   added: Tree = none,
 }
   claim changes.is_report(ids(@source), ids(@tree), @report)
+  claim if are_aligned(ids(@source), ids(@tree)) {
+    changes.is_exact(ids(@source), ids(@tree), @report)
+  }
   claim @taken <= @report.size
   claim every id in ids(@added) { ids(@tree).has(id) }
 
@@ -45,7 +49,12 @@ pub fn replay(
   target: Tree,
   current: Tree,
   on_conflict: OnConflict,
+  order: ProofOnly<List<Id>>,
 ) -> (Tree, List<Conflict>) {
+  spec in_order =
+    follows(ids(source), order) and follows(ids(target), order) and follows(ids(current), order)
+
+  claim if in_order { follows(ids(result.0), order) }
   claim every id in ids(result.0) { ids(target).has(id) or ids(current).has(id) }
 
   var target_side = Side.new(source, target), current_side = Side.new(source, current)
@@ -57,6 +66,9 @@ pub fn replay(
 
     invariant are_between_groups(target_side, current_side)
     invariant size_of(merged) >= size_of(current) - done
+    invariant ids(merged)[done + size_of(merged) - size_of(current)..] == ids(current)[done..]
+    invariant if target_side.taken + current_side.taken == 0 { size_of(merged) == size_of(current) }
+    invariant if in_order { follows(ids(merged), order) }
     invariant every id in ids(merged) { ids(target).has(id) or ids(current).has(id) }
 
     group = next_group(edit target_side, edit current_side)
@@ -72,6 +84,21 @@ pub fn replay(
     }
 
     at = in_current.start + size_of(merged) - size_of(current)
+    proof if in_order {
+      part_follows(group.target, source, target, order)
+      part_follows(group.current, source, current, order)
+      splice_follows(
+        ids(merged),
+        at,
+        ids(elements),
+        ids(target),
+        in_target,
+        ids(current),
+        in_current,
+        order,
+      )
+    }
+
     merged = pieces.splice(merged, at, at + in_current.size(), elements)
   }
 
@@ -105,6 +132,12 @@ fn next_group(edit target: Side, edit current: Side) -> Group {
   claim result.source.end <= size_of(target.source)
   claim target.has_read(old target, result.source, result.target)
   claim current.has_read(old current, result.source, result.current)
+  claim target.taken + current.taken > 0
+  claim is_fenced(ids(target.tree), result.target.span, ids(current.tree), result.current.span)
+  claim if are_exact(target, current) {
+    target.has_collected(current.tree, result.source.end)
+      and current.has_collected(target.tree, result.source.end)
+  }
 
   proof {
     read_report(target)
@@ -123,21 +156,39 @@ fn next_group(edit target: Side, edit current: Side) -> Group {
     invariant start <= min(target.next_start(), current.next_start())
     invariant start == min(target.next_start(), current.next_start())
       or start <= reached(target, current)
+    invariant target.taken + current.taken > 0
+      or start == min(target.next_start(), current.next_start())
+    invariant if are_exact(target, current) { is_group_so_far(target, current, start) }
 
     proof {
       read_report(target)
       read_report(current)
     }
 
+    spec (earlier_target, earlier_current) = (target, current)
+
     // Changes are taken in order, so of the other side's so far, only its last can overlap this
     // one.
     if target.next_start() <= current.next_start() { target.advance() } else { current.advance() }
+    proof if are_exact(earlier_target, earlier_current) {
+      if earlier_target.next_start() <= earlier_current.next_start() {
+        group_grows(earlier_target, target, current, start)
+      } else {
+        group_grows(earlier_current, current, target, start)
+      }
+    }
+
     if clash(target.last(), current.last()) { has_clash = true }
     end = max(target.last().before.end, current.last().before.end)
     proof {
       read_report(target)
       read_report(current)
     }
+  }
+
+  proof if are_exact(target, current) {
+    collect_unchanged(target, current, start, end)
+    collect_unchanged(current, target, start, end)
   }
 
   Group {

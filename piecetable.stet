@@ -150,7 +150,12 @@ pub fn PieceTable.replay(
 ) -> List<Conflict> {
   require @covers(source), @covers(target)
 
-  (merged, conflicts) = merge.replay(source.tree, target.tree, @tree, on_conflict)
+  spec are_own = (old self).is_aligned_with(source) and (old self).is_aligned_with(target)
+  claim every snapshot: Snapshot {
+    if are_own and (old self).is_aligned_with(snapshot) { @is_aligned_with(snapshot) }
+  }
+
+  (merged, conflicts) = merge.replay(source.tree, target.tree, @tree, on_conflict, @order)
   @tree = merged
   conflicts
 }

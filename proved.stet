@@ -8,7 +8,7 @@ must only panic explicitly
 
 import ./changes
 import ./identity { are_aligned }
-import ./piecetable { Change, PieceTable, Snapshot }
+import ./piecetable { Change, OnConflict, PieceTable, Snapshot }
 
 // Applies a report to a copy of the first snapshot, just as `changes_to` says to.
 pub fn apply_report(table: PieceTable<Int>, first: Snapshot, second: Snapshot) -> List<Int> {
@@ -120,6 +120,7 @@ pub type Step =
   | replace(Int, Int, List<Int>)
   | paste(Int, Size)
   | restore(Size)
+  | replay(Size, Size, OnConflict)
   | save
   | save_slice(Int, Int)
   | slice_saved(Size, Int, Int)
@@ -147,6 +148,7 @@ fn History.allows(self, step: Step) -> Bool {
       0 <= start <= end <= size
     :paste(at, index) => 0 <= at <= size and index < @saved.size
     :restore(index) => index < @saved.size
+    :replay(source, target, _) => source < @saved.size and target < @saved.size
     :save => true
     :slice_saved(index, start, end) =>
       index < @saved.size and 0 <= start <= end <= @saved[index].size()
@@ -161,6 +163,7 @@ pub fn History.take_step(edit self, step: Step) {
     :replace(start, end, elements) => @table.replace(start, end, elements)
     :paste(at, index) => @table.paste(at, @saved[index])
     :restore(index) => @table.restore(@saved[index])
+    :replay(source, target, choice) => _ = @table.replay(@saved[source], @saved[target], choice)
     :save => @saved.push(@table.snapshot())
     :save_slice(start, end) => @saved.push(@table.slice(start, end))
     :slice_saved(index, start, end) => @saved.push(@saved[index].slice(start, end))
@@ -244,6 +247,7 @@ fn make_every_call<T: Owned + Copy>(element: T) {
   table.delete(0, 0)
   table.paste(0, table.slice(0, 0))
   table.restore(table.snapshot())
+  _ = table.replay(table.snapshot(), table.slice(0, 0))
   _ = table.get(0)
   _ = table.runs()
   _ = table.list()
