@@ -51,29 +51,44 @@ pub fn replay(
   on_conflict: OnConflict,
   order: ProofOnly<List<Id>>,
 ) -> (Tree, List<Conflict>) {
-  spec in_order =
-    follows(ids(source), order) and follows(ids(target), order) and follows(ids(current), order)
+  spec three = three_of(source, target, current)
+  spec in_order = three.follow(order)
 
-  claim if in_order { follows(ids(result.0), order) }
   claim every id in ids(result.0) { ids(target).has(id) or ids(current).has(id) }
+  claim every conflict in result.1 { three.has_spans_of(conflict) }
+  claim if on_conflict == :refuse and result.1.size > 0 { result.0 == current }
+  claim if in_order { follows(ids(result.0), order) }
+  claim if in_order and result.1.size == 0 { three.merge_to(ids(result.0)) }
+  claim if in_order and on_conflict != :take_target { three.lose_nothing_in(ids(result.0)) }
 
   var target_side = Side.new(source, target), current_side = Side.new(source, current)
 
   // Editing the current tree keeps its other nodes shared, so later comparisons stay quick.
   var merged = current, conflicts = List<Conflict>()
   while target_side.has_more() or current_side.has_more() {
-    spec done = reached(target_side, current_side) + current_side.shift()
+    spec so_far = progress(target_side, current_side, merged)
 
+    invariant so_far.three == three and so_far.has_rest()
     invariant are_between_groups(target_side, current_side)
-    invariant size_of(merged) >= size_of(current) - done
-    invariant ids(merged)[done + size_of(merged) - size_of(current)..] == ids(current)[done..]
-    invariant if target_side.taken + current_side.taken == 0 { size_of(merged) == size_of(current) }
-    invariant if in_order { follows(ids(merged), order) }
+    invariant if target_side.taken + current_side.taken == 0 {
+      so_far.position(so_far.done.current) == 0
+    }
+
     invariant every id in ids(merged) { ids(target).has(id) or ids(current).has(id) }
+    invariant every conflict in conflicts { three.has_spans_of(conflict) }
+    invariant if in_order {
+      are_exact(target_side, current_side) and follows(ids(merged), order)
+    }
+
+    invariant if in_order and conflicts.size == 0 { so_far.is_merged() }
+    invariant if in_order and on_conflict != :take_target { three.lose_nothing_in(ids(merged)) }
 
     group = next_group(edit target_side, edit current_side)
+    outcome = group.outcome()
+    proof if in_order and outcome is not :conflict { merge_grows(so_far, group, outcome) }
+
     (in_target, in_current) = (group.target.span, group.current.span)
-    elements = match group.outcome() {
+    elements = match outcome {
       :keep => continue
       :put(added) => added
       :conflict => {
@@ -84,29 +99,19 @@ pub fn replay(
     }
 
     at = in_current.start + size_of(merged) - size_of(current)
-    proof if in_order {
-      part_follows(group.target, source, target, order)
-      part_follows(group.current, source, current, order)
-      splice_follows(
-        ids(merged),
-        at,
-        ids(elements),
-        ids(target),
-        in_target,
-        ids(current),
-        in_current,
-        order,
-      )
-    }
+    proof if in_order { splice_follows(so_far, group, ids(elements), order) }
 
     merged = pieces.splice(merged, at, at + in_current.size(), elements)
   }
 
+  proof if in_order and conflicts.size == 0 { merge_ends(target_side, current_side, merged) }
   if on_conflict == :refuse and not conflicts.is_empty() { return (current, conflicts) }
   (merged, conflicts)
 }
 
 fn Group.outcome(self) -> Outcome {
+  claim result is :conflict or @is_settled_by(result)
+
   if @current.has_done_all_of(@target) { return :keep }
   if @target.has_done_all_of(@current) { return :put(@target.added) }
   if @has_clash or (@target.added is not none and @current.added is not none) { return :conflict }
@@ -119,13 +124,21 @@ fn Part.has_done_all_of(self, other: Part) -> Bool {
 }
 
 fn has_all(tree: Tree, wanted: Tree) -> Bool {
+  claim if result {
+    every id in ids(wanted) { ids(tree).has(id) }
+  }
+
   // Most groups have a change from just one side, and need no comparison.
   if wanted is none { return true }
   if tree is none { return false }
-  changes.between(wanted, tree).all(change => change.before.size() == 0)
+  report = changes.between(wanted, tree)
+  proof inserts_keep_all(ids(wanted), ids(tree), report, size_of(wanted), size_of(tree))
+  report.all(change => change.before.size() == 0)
 }
 
 fn next_group(edit target: Side, edit current: Side) -> Group {
+  spec three = three_of((old target).source, (old target).tree, (old current).tree)
+
   proved require are_between_groups(target, current), target.has_more() or current.has_more()
   claim are_between_groups(target, current) and reached(target, current) == result.source.end
   claim reached(old target, old current) <= result.source.start
@@ -133,11 +146,10 @@ fn next_group(edit target: Side, edit current: Side) -> Group {
   claim target.has_read(old target, result.source, result.target)
   claim current.has_read(old current, result.source, result.current)
   claim target.taken + current.taken > 0
-  claim is_fenced(ids(target.tree), result.target.span, ids(current.tree), result.current.span)
-  claim if are_exact(target, current) {
-    target.has_collected(current.tree, result.source.end)
-      and current.has_collected(target.tree, result.source.end)
-  }
+  claim old target.taken + old current.taken == 0
+    or done(old target, old current).current < result.current.span.start
+  claim result.is_fenced(three) and result.comes_after(three, done(old target, old current))
+  claim if are_exact(old target, old current) { result.is_of(three) }
 
   proof {
     read_report(target)
@@ -167,8 +179,6 @@ fn next_group(edit target: Side, edit current: Side) -> Group {
 
     spec (earlier_target, earlier_current) = (target, current)
 
-    // Changes are taken in order, so of the other side's so far, only its last can overlap this
-    // one.
     if target.next_start() <= current.next_start() { target.advance() } else { current.advance() }
     proof if are_exact(earlier_target, earlier_current) {
       if earlier_target.next_start() <= earlier_current.next_start() {
@@ -178,6 +188,7 @@ fn next_group(edit target: Side, edit current: Side) -> Group {
       }
     }
 
+    // Changes are taken in order, so a new one can only overlap the other side's last.
     if clash(target.last(), current.last()) { has_clash = true }
     end = max(target.last().before.end, current.last().before.end)
     proof {
@@ -249,4 +260,37 @@ fn Side.part_until(self, source_end: Int) -> Part {
   proved require @is_at(source_end), @start <= source_end + @shift()
 
   Part { span: Span { start: @start, end: @position(source_end) }, added: @added }
+}
+
+// The claims above are written in terms of these definitions, which are never compiled.
+
+// The ids of a replay's three sequences.
+pub spec data Three { source: List<Id>, target: List<Id>, current: List<Id> }
+
+pub spec fn three_of(source: Tree, target: Tree, current: Tree) -> Three {
+  Three { source: ids(source), target: ids(target), current: ids(current) }
+}
+
+pub spec fn Three.follow(self, order: [Id]) -> Bool {
+  follows(@source, order) and follows(@target, order) and follows(@current, order)
+}
+
+// `merged` has the current ids, less those that the target removed, plus those that it added.
+pub spec fn Three.merge_to(self, merged: [Id]) -> Bool {
+  every id: Id {
+    is_removed = @source.has(id) and not @target.has(id)
+    is_added = @target.has(id) and not @source.has(id)
+    merged.has(id) == ((@current.has(id) and not is_removed) or is_added)
+  }
+}
+
+// The only current ids that `merged` lacks are ones that the target removed.
+pub spec fn Three.lose_nothing_in(self, merged: [Id]) -> Bool {
+  every id in @current { merged.has(id) or (@source.has(id) and not @target.has(id)) }
+}
+
+pub spec fn Three.has_spans_of(self, conflict: Conflict) -> Bool {
+  conflict.source.end <= @source.size
+    and conflict.target.end <= @target.size
+    and conflict.current.end <= @current.size
 }

@@ -150,7 +150,16 @@ pub fn PieceTable.replay(
 ) -> List<Conflict> {
   require @covers(source), @covers(target)
 
+  spec three = merge.Three { source: source.ids(), target: target.ids(), current: (old self).ids() }
   spec are_own = (old self).is_aligned_with(source) and (old self).is_aligned_with(target)
+  claim source.table_id == @id and target.table_id == @id
+  claim identical(@stored(), (old self).stored())
+  claim if on_conflict == :refuse and result.size > 0 { identical(self, old self) }
+  claim every conflict in result { three.has_spans_of(conflict) }
+  claim if are_own and result.size == 0 { three.merge_to(@ids()) }
+  claim if are_own and on_conflict != :take_target { three.lose_nothing_in(@ids()) }
+
+  // Whatever the choice, no element is there twice, or out of order with any snapshot.
   claim every snapshot: Snapshot {
     if are_own and (old self).is_aligned_with(snapshot) { @is_aligned_with(snapshot) }
   }

@@ -8,7 +8,8 @@ must only panic explicitly
 
 import ./changes
 import ./identity { are_aligned }
-import ./piecetable { Change, OnConflict, PieceTable, Snapshot }
+import ./merge
+import ./piecetable { Change, Conflict, OnConflict, PieceTable, Snapshot }
 
 // Applies a report to a copy of the first snapshot, just as `changes_to` says to.
 pub fn apply_report(table: PieceTable<Int>, first: Snapshot, second: Snapshot) -> List<Int> {
@@ -156,6 +157,11 @@ fn History.allows(self, step: Step) -> Bool {
 }
 
 pub fn History.take_step(edit self, step: Step) {
+  // Every snapshot reads as it did.
+  claim every snapshot in old @saved {
+    @table.covers(snapshot) and @table.contents_of(snapshot) == (old @table).contents_of(snapshot)
+  }
+
   if not @allows(step) { panic("the caller's steps are in range") }
   match step {
     :insert(at, elements) => @table.insert(at, elements)
@@ -229,6 +235,24 @@ pub fn History.report_undo(edit self, step: Step) -> List<Change> {
   report = first.changes_to(second)
   proof changes.one_edit(first.ids(), second.ids(), report, 0, 0, 0)
   report
+}
+
+// After any steps, a replay between any two snapshots or slices has the right elements, each once
+// and in its place.
+pub fn History.replay(edit self, source: Size, target: Size, choice: OnConflict) -> List<Conflict> {
+  require source < @saved.size, target < @saved.size
+
+  spec three = merge.Three {
+    source: (old @saved)[source].ids(),
+    target: (old @saved)[target].ids(),
+    current: (old @table).ids(),
+  }
+
+  claim if result.size == 0 { three.merge_to(@table.ids()) }
+  claim if choice != :take_target { three.lose_nothing_in(@table.ids()) }
+  claim are_aligned(@table.ids(), three.current) and are_aligned(@table.ids(), three.target)
+
+  @table.replay(@saved[source], @saved[target], choice)
 }
 
 // A generic function's claims are proved for the types that it's called with, and an importer that

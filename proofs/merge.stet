@@ -1,4 +1,4 @@
-// Why a replay stays in range, and keeps its elements in order.
+// Why a replay stays in range, keeps its elements in order, and ends with the right ones.
 //
 // Between two groups there's always an element that all three sequences have. A group becomes some
 // of one side's elements there, so those belong between the same two neighbours in the result.
@@ -127,12 +127,26 @@ spec fn within(list: [Id], span: Span) -> [Id] {
   list[span.start..span.end]
 }
 
-// On each side of the two spans, the lists either have the same element or both end.
-spec fn is_fenced(a: [Id], in_a: Span, b: [Id], in_b: Span) -> Bool {
-  in_a.end <= a.size
-    and in_b.end <= b.size
-    and a.get(in_a.start - 1) == b.get(in_b.start - 1)
-    and a.get(in_a.end) == b.get(in_b.end)
+// On each side of the group, the two sequences either have the same element or both end.
+spec fn Group.is_fenced(self, three: Three) -> Bool {
+  @target.span.end <= three.target.size
+    and @current.span.end <= three.current.size
+    and three.target.get(@target.span.start - 1) == three.current.get(@current.span.start - 1)
+    and three.target.get(@target.span.end) == three.current.get(@current.span.end)
+}
+
+// The part's `added` has its new elements, and the other side has removed the rest.
+spec fn Part.is_of(self, source: [Id], own: [Id], other: [Id]) -> Bool {
+  @span.end <= own.size
+    and ids(@added) == without(within(own, @span), source)
+    and every id in within(own, @span) { not (source.has(id) and other.has(id)) }
+}
+
+spec fn Group.is_of(self, three: Three) -> Bool {
+  opaque
+
+  @target.is_of(three.source, three.target, three.current)
+    and @current.is_of(three.source, three.current, three.target)
 }
 
 proof fn without_follows(list: [Id], unwanted: [Id], order: [Id]) {
@@ -150,47 +164,227 @@ proof fn without_follows(list: [Id], unwanted: [Id], order: [Id]) {
   }
 }
 
-proof fn part_follows(part: Part, source: Tree, tree: Tree, order: [Id]) {
-  require follows(ids(tree), order), part.span.end <= size_of(tree)
-  require ids(part.added) == without(within(ids(tree), part.span), ids(source))
-  claim follows(within(ids(tree), part.span), order) and follows(ids(part.added), order)
-  claim every id in ids(part.added) { within(ids(tree), part.span).has(id) }
+proof fn splice_follows(so_far: Progress, group: Group, elements: [Id], order: [Id]) {
+  spec (three, merged, span) = (so_far.three, so_far.merged, group.current.span)
+  spec at = so_far.position(span.start)
 
-  without_follows(within(ids(tree), part.span), ids(source), order)
-}
+  require three.follow(order), follows(merged, order), group.is_fenced(three), group.is_of(three)
+  require elements == ids(group.target.added)
+    or elements == ids(group.current.added)
+    or elements == within(three.target, group.target.span)
+  require so_far.has_rest(), group.comes_after(three, so_far.done)
+  require at == 0 or so_far.done.current < span.start
 
-proof fn splice_follows(
-  merged: [Id],
-  at: Int,
-  elements: [Id],
-  target: [Id],
-  in_target: Span,
-  current: [Id],
-  in_current: Span,
-  order: [Id],
-) {
-  require follows(merged, order),
-    follows(elements, order),
-    follows(target, order),
-    follows(current, order)
-  require is_fenced(target, in_target, current, in_current)
-  require every id in elements {
-    within(target, in_target).has(id) or within(current, in_current).has(id)
-  }
+  claim follows(merged[..at] + elements + merged[at + span.size()..], order)
 
-  require 0 <= at <= merged.size, merged[at..] == current[in_current.start..]
-  require at == 0 or (in_current.start > 0 and merged[at - 1] == current[in_current.start - 1])
-  claim follows(merged[..at] + elements + merged[at + in_current.size()..], order)
+  (of_target, of_current) = (within(three.target, group.target.span), within(three.current, span))
+  without_follows(of_target, three.source, order)
+  without_follows(of_current, three.source, order)
+  prove follows(elements, order)
+  prove every id in elements { of_target.has(id) or of_current.has(id) }
 
-  end = at + in_current.size()
+  end = at + span.size()
   if at > 0 {
+    prove merged[at - 1] == three.current[span.start - 1]
     prove every id in elements {
       identity.rank(order, merged[at - 1]) < identity.rank(order, id)
     }
   }
 
   if end < merged.size {
-    prove merged[end] == current[in_current.end]
+    prove merged[end] == three.current[span.end]
     prove every id in elements { identity.rank(order, id) < identity.rank(order, merged[end]) }
   }
+}
+
+// What a group that isn't a conflict becomes.
+spec fn Group.ids_after(self, outcome: Outcome) -> [Id] {
+  if outcome is :put(added) { ids(added) } else { ids(@current.added) }
+}
+
+// The group becomes what one side added, and that includes what the other did.
+spec fn Group.is_settled_by(self, outcome: Outcome) -> Bool {
+  chosen = @ids_after(outcome)
+  (chosen == ids(@target.added) or chosen == ids(@current.added))
+    and (outcome is not :keep or chosen.size == @current.span.size())
+    and (every id in ids(@target.added) { chosen.has(id) })
+    and every id in ids(@current.added) { chosen.has(id) }
+}
+
+proof fn inserts_keep_all(
+  before: [Id],
+  after: [Id],
+  report: [Change],
+  before_end: Int,
+  after_end: Int,
+) {
+  require changes.is_report_until(before, after, report, before_end, after_end)
+  decreases report.size
+  claim if report.all(change => change.before.size() == 0) {
+    every i in 0..before_end { after.has(before[i]) }
+  }
+
+  start = report.last()?.before.end else 0
+  prove every i in start..before_end { before[i] == after[i + after_end - before_end] }
+  if report.last() is some(last) {
+    inserts_keep_all(before, after, report[..report.size - 1], last.before.start, last.after.start)
+  }
+}
+
+// `merged` has the ids of a stretch of each side, apart from those that either side removed.
+spec fn Three.stretches_merge(self, of_target: [Id], of_current: [Id], merged: [Id]) -> Bool {
+  opaque
+
+  every id: Id {
+    is_removed = @source.has(id) and not (@target.has(id) and @current.has(id))
+    merged.has(id) == ((of_target.has(id) or of_current.has(id)) and not is_removed)
+  }
+}
+
+// How much of the target, and of the current sequence, the groups so far have covered.
+spec data Done { target: Int, current: Int }
+
+spec fn done(target: Side, current: Side) -> Done {
+  in_source = reached(target, current)
+  Done { target: in_source + target.shift(), current: in_source + current.shift() }
+}
+
+// The two sequences are the same from there to this group.
+spec fn Group.comes_after(self, three: Three, earlier: Done) -> Bool {
+  0 <= earlier.target <= @target.span.start <= three.target.size
+    and 0 <= earlier.current <= @current.span.start <= three.current.size
+    and three.target[earlier.target..@target.span.start]
+      == three.current[earlier.current..@current.span.start]
+}
+
+// A replay between two groups.
+spec data Progress { three: Three, done: Done, merged: List<Id> }
+
+spec fn progress(target: Side, current: Side, merged: Tree) -> Progress {
+  three = three_of(target.source, target.tree, current.tree)
+  Progress { three, done: done(target, current), merged: ids(merged) }
+}
+
+// Converts a position in the part of the current sequence that's still to come.
+spec fn Progress.position(self, in_current: Int) -> Int {
+  in_current + @merged.size - @three.current.size
+}
+
+// That part hasn't been touched.
+spec fn Progress.has_rest(self) -> Bool {
+  0 <= @done.target <= @three.target.size
+    and 0 <= @done.current <= @three.current.size
+    and @position(@done.current) >= 0
+    and @merged[@position(@done.current)..] == @three.current[@done.current..]
+}
+
+// The part before it has the right elements.
+spec fn Progress.is_merged(self) -> Bool {
+  require @has_rest()
+
+  @three.stretches_merge(
+    @three.target[..@done.target],
+    @three.current[..@done.current],
+    @merged[..@position(@done.current)],
+  )
+}
+
+proof fn stretches_join(three: Three, from: Done, until: Done, merged: [Id], more: [Id]) {
+  require 0 <= from.target <= until.target <= three.target.size
+  require 0 <= from.current <= until.current <= three.current.size
+
+  spec of_target = three.target[from.target..until.target]
+  spec of_current = three.current[from.current..until.current]
+
+  require three.stretches_merge(three.target[..from.target], three.current[..from.current], merged)
+  require three.stretches_merge(of_target, of_current, more)
+
+  claim three.stretches_merge(
+    three.target[..until.target],
+    three.current[..until.current],
+    merged + more,
+  )
+
+  prove three.target[..until.target] == three.target[..from.target] + of_target
+  prove three.current[..until.current] == three.current[..from.current] + of_current
+}
+
+// A stretch that both sides have is already merged.
+proof fn merge_skips(so_far: Progress, until: Done) {
+  spec three = so_far.three
+  spec from = so_far.done
+
+  require so_far.has_rest(), so_far.is_merged()
+  require from.target <= until.target <= three.target.size
+  require from.current <= until.current <= three.current.size
+  require three.target[from.target..until.target] == three.current[from.current..until.current]
+
+  claim three.stretches_merge(
+    three.target[..until.target],
+    three.current[..until.current],
+    so_far.merged[..so_far.position(until.current)],
+  )
+
+  shared = three.current[from.current..until.current]
+  merged = so_far.merged[..so_far.position(from.current)]
+  prove every id in shared { three.target.has(id) and three.current.has(id) }
+  stretches_join(three, from, until, merged, shared)
+  prove so_far.merged[..so_far.position(until.current)] == merged + shared
+}
+
+proof fn group_merges(three: Three, group: Group, outcome: Outcome) {
+  require group.target.span.end <= three.target.size, group.current.span.end <= three.current.size
+  require group.is_of(three), group.is_settled_by(outcome)
+
+  spec chosen = group.ids_after(outcome)
+  spec of_current = within(three.current, group.current.span)
+  claim three.stretches_merge(within(three.target, group.target.span), of_current, chosen)
+  claim every id in of_current {
+    chosen.has(id) or (three.source.has(id) and not three.target.has(id))
+  }
+
+  claim if outcome is :keep { chosen == of_current }
+}
+
+proof fn merge_grows(so_far: Progress, group: Group, outcome: Outcome) {
+  spec three = so_far.three
+  spec span = group.current.span
+
+  require so_far.has_rest(), group.is_fenced(three), group.comes_after(three, so_far.done)
+  require group.is_of(three), group.is_settled_by(outcome)
+
+  spec before = so_far.merged[..so_far.position(span.start)]
+  spec after = so_far.merged[so_far.position(span.end)..]
+  spec next = Progress {
+    three,
+    done: Done { target: group.target.span.end, current: span.end },
+    merged: before + group.ids_after(outcome) + after,
+  }
+
+  claim next.has_rest() and if so_far.is_merged() { next.is_merged() }
+  claim if three.lose_nothing_in(so_far.merged) { three.lose_nothing_in(next.merged) }
+  claim if outcome is :keep { next.merged == so_far.merged }
+
+  group_merges(three, group, outcome)
+  prove so_far.merged == before + within(three.current, span) + after
+  if so_far.is_merged() {
+    start = Done { target: group.target.span.start, current: span.start }
+    merge_skips(so_far, start)
+    stretches_join(three, start, next.done, before, group.ids_after(outcome))
+    prove next.merged[..next.position(span.end)] == before + group.ids_after(outcome)
+  }
+}
+
+proof fn merge_ends(target: Side, current: Side, merged: Tree) {
+  spec so_far = progress(target, current, merged)
+
+  require are_between_groups(target, current), not target.has_more(), not current.has_more()
+  require so_far.has_rest(), so_far.is_merged()
+
+  claim so_far.three.merge_to(ids(merged))
+
+  read_report(target)
+  read_report(current)
+  merge_skips(so_far, Done { target: size_of(target.tree), current: size_of(current.tree) })
+  prove so_far.three.stretches_merge(ids(target.tree), ids(current.tree), ids(merged))
 }
