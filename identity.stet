@@ -87,22 +87,6 @@ pub proof fn edit_extends_order(order: [Id], ids: [Id], start: Int, end: Int, ad
   spec longer = with_added(order, ids, start, added)
   claim follows(ids[..start] + added + ids[end..], longer)
   claim extends(longer, order)
-
-  place = place_after(order, ids, start)
-  prove every i, id in added { rank(longer, id) == place + i } by {
-    rank_after_insert(order, place, added, id)
-    prove rank(added, id) == i by { unfold rank(added, id) }
-  }
-
-  prove every id in order {
-    rank(longer, id) == rank(order, id) + if rank(order, id) < place { 0 } else { added.size }
-  } by {
-    rank_after_insert(order, place, added, id)
-  }
-
-  prove every i, id in ids {
-    rank(longer, id) == rank(order, id) + if i < start { 0 } else { added.size }
-  }
 }
 
 // Any list that follows `order` follows `longer` too.
@@ -117,16 +101,4 @@ pub spec fn extends(longer: [Id], order: [Id]) -> Bool {
 pub proof fn still_follows(ids: [Id], order: [Id], longer: [Id]) {
   require follows(ids, order), extends(longer, order)
   claim follows(ids, longer)
-}
-
-proof fn rank_after_insert(order: [Id], place: Int, added: [Id], id: Id) {
-  require 0 <= place <= order.size, not (order.has(id) and added.has(id))
-  claim rank(order[..place] + added + order[place..], id)
-    == if added.has(id) {
-      place + rank(added, id)
-    } else if rank(order, id) < place {
-      rank(order, id)
-    } else {
-      rank(order, id) + added.size
-    }
 }

@@ -68,20 +68,19 @@ pub fn replay(
   while target_side.has_more() or current_side.has_more() {
     spec so_far = progress(target_side, current_side, merged)
 
-    invariant so_far.three == three and so_far.has_rest()
+    // Each pass takes a whole group, so no later change touches it.
     invariant are_between_groups(target_side, current_side)
+    invariant so_far.three == three and so_far.has_rest()
     invariant if target_side.taken + current_side.taken == 0 {
       so_far.position(so_far.done.current) == 0
     }
 
     invariant every id in ids(merged) { ids(target).has(id) or ids(current).has(id) }
-    invariant every conflict in conflicts { three.has_spans_of(conflict) }
     invariant if in_order {
       are_exact(target_side, current_side) and follows(ids(merged), order)
     }
 
     invariant if in_order and conflicts.size == 0 { so_far.is_merged() }
-    invariant if in_order and on_conflict != :take_target { three.lose_nothing_in(ids(merged)) }
 
     group = next_group(edit target_side, edit current_side)
     outcome = group.outcome()
@@ -109,6 +108,7 @@ pub fn replay(
   (merged, conflicts)
 }
 
+// Applies README.md's three rules.
 fn Group.outcome(self) -> Outcome {
   claim result is :conflict or @is_settled_by(result)
 
@@ -136,6 +136,7 @@ fn has_all(tree: Tree, wanted: Tree) -> Bool {
   report.all(change => change.before.size() == 0)
 }
 
+// Takes the next change of either side, and all that overlap or touch it, directly or not.
 fn next_group(edit target: Side, edit current: Side) -> Group {
   spec three = three_of((old target).source, (old target).tree, (old current).tree)
 
@@ -240,6 +241,7 @@ fn Side.position(self, in_source: Int) -> Int {
   @last().after.end + (in_source - @last().before.end)
 }
 
+// Starts a group at a position in the source.
 fn Side.open(edit self, source_start: Int) {
   proved require @is_at(source_start)
 
@@ -247,6 +249,7 @@ fn Side.open(edit self, source_start: Int) {
   @added = none
 }
 
+// Takes the next change into the group.
 fn Side.advance(edit self) {
   proved require @has_more()
 

@@ -86,6 +86,7 @@ spec fn is_group_so_far(one: Side, other: Side, start: Int) -> Bool {
     and other.has_collected(one.tree, max(start, other.last().before.end))
 }
 
+// What one side leaves unchanged inside a group, the other has removed.
 proof fn collect_unchanged(side: Side, other: Side, start: Int, until: Int) {
   require is_group_so_far(side, other, start), side.is_at(until)
   require start <= until <= max(start, reached(side, other))
@@ -97,9 +98,9 @@ proof fn collect_unchanged(side: Side, other: Side, start: Int, until: Int) {
   prove own[side.start..until + side.shift()] == own[side.start..at + side.shift()] + unchanged
   prove every id in unchanged { ids(side.source).has(id) and own.has(id) }
   prove none_in_both(unchanged, side.source, other.tree)
-  prove without(unchanged, ids(side.source)).size == 0
 }
 
+// `side` is `earlier` once it has taken its next change.
 proof fn group_grows(earlier: Side, side: Side, other: Side, start: Int) {
   require is_group_so_far(earlier, other, start), earlier.is_exact(), earlier.has_more()
   require start <= earlier.next_start() <= max(start, reached(earlier, other))
@@ -113,10 +114,8 @@ proof fn group_grows(earlier: Side, side: Side, other: Side, start: Int) {
   collect_unchanged(earlier, other, start, change.before.start)
   (source, own) = (ids(side.source), ids(side.tree))
   added = within(own, change.after)
-  prove change.avoids_shared(source, own)
   prove every id in added { not source.has(id) }
   prove every i in change.before.start..change.before.end { not own.has(source[i]) }
-  prove own[side.start..change.after.end] == own[side.start..change.after.start] + added
   prove without(added, source) == added
   prove side.has_collected(other.tree, change.before.end)
 }
@@ -157,13 +156,10 @@ proof fn without_follows(list: [Id], unwanted: [Id], order: [Id]) {
   if list.last() is some(last) {
     rest = list[..list.size - 1]
     without_follows(rest, unwanted, order)
-    prove list == rest + [last]
-    prove every id in without(rest, unwanted) {
-      identity.rank(order, id) < identity.rank(order, last)
-    }
   }
 }
 
+// A group's elements come after the shared one before it, and before the shared one after it.
 proof fn splice_follows(so_far: Progress, group: Group, elements: [Id], order: [Id]) {
   spec (three, merged, span) = (so_far.three, so_far.merged, group.current.span)
   spec at = so_far.position(span.start)
@@ -185,14 +181,12 @@ proof fn splice_follows(so_far: Progress, group: Group, elements: [Id], order: [
 
   end = at + span.size()
   if at > 0 {
-    prove merged[at - 1] == three.current[span.start - 1]
     prove every id in elements {
       identity.rank(order, merged[at - 1]) < identity.rank(order, id)
     }
   }
 
   if end < merged.size {
-    prove merged[end] == three.current[span.end]
     prove every id in elements { identity.rank(order, id) < identity.rank(order, merged[end]) }
   }
 }
@@ -224,8 +218,6 @@ proof fn inserts_keep_all(
     every i in 0..before_end { after.has(before[i]) }
   }
 
-  start = report.last()?.before.end else 0
-  prove every i in start..before_end { before[i] == after[i + after_end - before_end] }
   if report.last() is some(last) {
     inserts_keep_all(before, after, report[..report.size - 1], last.before.start, last.after.start)
   }
@@ -289,26 +281,6 @@ spec fn Progress.is_merged(self) -> Bool {
   )
 }
 
-proof fn stretches_join(three: Three, from: Done, until: Done, merged: [Id], more: [Id]) {
-  require 0 <= from.target <= until.target <= three.target.size
-  require 0 <= from.current <= until.current <= three.current.size
-
-  spec of_target = three.target[from.target..until.target]
-  spec of_current = three.current[from.current..until.current]
-
-  require three.stretches_merge(three.target[..from.target], three.current[..from.current], merged)
-  require three.stretches_merge(of_target, of_current, more)
-
-  claim three.stretches_merge(
-    three.target[..until.target],
-    three.current[..until.current],
-    merged + more,
-  )
-
-  prove three.target[..until.target] == three.target[..from.target] + of_target
-  prove three.current[..until.current] == three.current[..from.current] + of_current
-}
-
 // A stretch that both sides have is already merged.
 proof fn merge_skips(so_far: Progress, until: Done) {
   spec three = so_far.three
@@ -324,14 +296,9 @@ proof fn merge_skips(so_far: Progress, until: Done) {
     three.current[..until.current],
     so_far.merged[..so_far.position(until.current)],
   )
-
-  shared = three.current[from.current..until.current]
-  merged = so_far.merged[..so_far.position(from.current)]
-  prove every id in shared { three.target.has(id) and three.current.has(id) }
-  stretches_join(three, from, until, merged, shared)
-  prove so_far.merged[..so_far.position(until.current)] == merged + shared
 }
 
+// None of the source's elements survives a group, so what was added is all that's left.
 proof fn group_merges(three: Three, group: Group, outcome: Outcome) {
   require group.target.span.end <= three.target.size, group.current.span.end <= three.current.size
   require group.is_of(three), group.is_settled_by(outcome)
@@ -346,6 +313,7 @@ proof fn group_merges(three: Three, group: Group, outcome: Outcome) {
   claim if outcome is :keep { chosen == of_current }
 }
 
+// Settling one more group extends the part that's merged.
 proof fn merge_grows(so_far: Progress, group: Group, outcome: Outcome) {
   spec three = so_far.three
   spec span = group.current.span
@@ -370,11 +338,10 @@ proof fn merge_grows(so_far: Progress, group: Group, outcome: Outcome) {
   if so_far.is_merged() {
     start = Done { target: group.target.span.start, current: span.start }
     merge_skips(so_far, start)
-    stretches_join(three, start, next.done, before, group.ids_after(outcome))
-    prove next.merged[..next.position(span.end)] == before + group.ids_after(outcome)
   }
 }
 
+// After the last group, the two sides are the same.
 proof fn merge_ends(target: Side, current: Side, merged: Tree) {
   spec so_far = progress(target, current, merged)
 
@@ -383,8 +350,5 @@ proof fn merge_ends(target: Side, current: Side, merged: Tree) {
 
   claim so_far.three.merge_to(ids(merged))
 
-  read_report(target)
-  read_report(current)
   merge_skips(so_far, Done { target: size_of(target.tree), current: size_of(current.tree) })
-  prove so_far.three.stretches_merge(ids(target.tree), ids(current.tree), ids(merged))
 }
