@@ -1,5 +1,5 @@
-// Edits and compares a sequence of 2^36 elements, which is built by pasting. If any of these calls
-// took time for each element, the script would never end.
+// Edits, compares and replays a sequence of 2^36 elements, which is built by pasting. If any of
+// these calls took time for each element, the script would never end.
 import piecetable { PieceTable }
 import random
 
@@ -35,4 +35,11 @@ fn main() {
   report = original.changes_to(table.snapshot())
   check(report.sum(change => change.after.size()) == replaced.size, "the report of all the edits")
   check(table.runs().sum(run => run.size) == original.size(), "the total size of the runs")
+
+  // Undo all of those edits, and keep a later one.
+  edited = table.snapshot()
+  table.insert(0, [-2])
+  check(table.replay(edited, original) == [], "the conflicts of undoing")
+  check(original.changes_to(table.slice(1, table.size())) == [], "the report after undoing")
+  check(table.get(0) == -2, "the later edit")
 }
