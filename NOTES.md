@@ -1,5 +1,8 @@
 # Notes
 
+## Open question
+- When a replay keeps both, are the elements of a conflict's target span the same ones as in the target? The ticket only says how they read. They can't always be, by rule 7: both spans may hold the same element, and merging two branches each way round puts their elements in opposite orders. So they're always new ones, as if pasted, even if the current span is empty. A report from the target names them, and the same replay conflicts again.
+
 ## Rules that must always hold
 1. Any series of edits reads back the same as those edits made to a plain array.
 2. A snapshot or a slice reads the same after any later edits and replays.
@@ -7,17 +10,19 @@
 4. Applying a change report to the first snapshot yields the second.
 5. A report names just what was deleted or inserted between its two snapshots, even if identical content was put back.
 6. An edit's cost depends on the number of pieces and the elements inserted, however long the sequence.
-7. One table's snapshots never hold a stamp and address twice, and all of them keep to one order of every element that the table has had. Rules 5 and 10 rely on this, so a call that moves elements has to give them new stamps, as `paste` does.
+7. One table's snapshots never hold a stamp and address twice, and all of them keep to one order of every element that the table has had. Rules 5 and 10 rely on this, so a call that moves elements has to give them new stamps, as `paste` and keeping both do.
 8. A table accepts every snapshot of its own, and never reads, pastes, restores, replays or compares one with a different id.
 9. The package needs no permissions, so a table's id comes from its caller. Tables that share an id aren't told apart.
 10. After a replay with no conflicts, the sequence has just the elements that it had, less those that the target removed, plus those that the target added, each once and in its place.
 11. A refused replay changes nothing.
 12. A replay stores and copies no element. It costs about as much as comparing the three sequences, plus an edit for each group.
+13. Keeping both loses nothing from either side of a conflict: each reads as its whole current span and then its whole target span.
+14. Outside the conflicts, keeping both gives just what keeping current does.
 
 ## Other rules
 - Splicing includes putting a slice back in, so `paste` inserts a slice or a snapshot without copying its elements.
 - A report's changes are never empty and never touch, so a delete and an insert at the same place are one change.
-- Elements that `restore` or `replay` brings back are the same ones as before, so an edit that was undone isn't a change. Nor are elements that were inserted and deleted between the two snapshots.
+- Elements that `restore` or `replay` brings back are the same ones as before, so an edit that was undone isn't a change. Nor are elements that were inserted and deleted between the two snapshots. The exception is a conflict's target span when both are kept, whose elements are new ones.
 - A slice can be compared with any snapshot or slice of the same table. Its spans count from its own start.
 - A table can't be copied, since that would copy its elements. Snapshots can.
 - `insert` and `replace` keep none of the spare room of a list of 65,536 elements or fewer. Its elements may move once, before they count as stored. A longer list is kept as it is, and so is the one that's given to `new`.
