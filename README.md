@@ -83,8 +83,9 @@ The call returns every `Conflict` in order, each with its whole group's span in 
 | `:refuse`, the default | The sequence isn't changed at all. |
 | `:keep_current` | Each keeps the current sequence's elements, and the other groups go through. |
 | `:take_target` | Each gets the target's elements, and the other groups go through. |
+| `:keep_both` | Each reads as its whole current span and then its whole target span, even if they read the same, and the other groups go through. |
 
-Elements that a replay brings in are the same ones as in the target, so an edit that was undone isn't a change.
+Elements that a replay brings in are the same ones as in the target, so an edit that was undone isn't a change. The exception is a conflict's target span under `:keep_both`, which comes in as if you'd pasted it. So a report from the target names that span, and keeping both a second time adds it again.
 
 ## Calls
 Positions count from 0, and a range leaves out its end. As with a List, an edit or a slice that's out of range panics. Below, p is the number of pieces, and an insert or a delete adds two at most.

@@ -13,9 +13,13 @@ import ./pieces { Tree, ids, size_of }
 // A group of changes that can't both take effect, with its span in each of the three sequences.
 pub data Conflict { source: Span, target: Span, current: Span }
 
-// If there are conflicts, a replay either changes nothing, or gives each of them one side's
-// elements and lets the other groups go through.
-pub type OnConflict = refuse | keep_current | take_target
+// If there are conflicts, a replay either changes nothing, or gives each of them the elements of
+// one side or both, and lets the other groups go through.
+pub type OnConflict = refuse | keep_current | take_target | keep_both
+
+// What the current tree becomes. Unless the replay was refused, `starts` says where each conflict
+// has ended up in it.
+pub data Replayed { tree: Tree, conflicts: List<Conflict>, starts: List<Int> }
 
 // What one side has in a group: its span there, and those of its elements that the source lacks.
 data Part { span: Span, added: Tree }
@@ -43,28 +47,28 @@ type Side {
 
 const no_change = Change { before: Span { start: 0, end: 0 }, after: Span { start: 0, end: 0 } }
 
-// Returns what the current tree becomes, and the conflicts.
+// Only the table can make elements new, so it keeps both by keeping current and then pasting.
 pub fn replay(
   source: Tree,
   target: Tree,
   current: Tree,
   on_conflict: OnConflict,
   order: ProofOnly<List<Id>>,
-) -> (Tree, List<Conflict>) {
+) -> Replayed {
   spec three = three_of(source, target, current)
   spec in_order = three.follow(order)
 
-  claim every id in ids(result.0) { ids(target).has(id) or ids(current).has(id) }
-  claim every conflict in result.1 { three.has_spans_of(conflict) }
-  claim if on_conflict == :refuse and result.1.size > 0 { result.0 == current }
-  claim if in_order { follows(ids(result.0), order) }
-  claim if in_order and result.1.size == 0 { three.merge_to(ids(result.0)) }
-  claim if in_order and on_conflict != :take_target { three.lose_nothing_in(ids(result.0)) }
+  claim every id in ids(result.tree) { ids(target).has(id) or ids(current).has(id) }
+  claim every conflict in result.conflicts { three.has_spans_of(conflict) }
+  claim if on_conflict == :refuse and result.conflicts.size > 0 { result.tree == current }
+  claim if in_order { follows(ids(result.tree), order) }
+  claim if in_order and result.conflicts.size == 0 { three.merge_to(ids(result.tree)) }
+  claim if in_order and on_conflict != :take_target { three.lose_nothing_in(ids(result.tree)) }
 
   var target_side = Side.new(source, target), current_side = Side.new(source, current)
 
   // Editing the current tree keeps its other nodes shared, so later comparisons stay quick.
-  var merged = current, conflicts = List<Conflict>()
+  var merged = current, conflicts = List<Conflict>(), starts = List<Int>()
   while target_side.has_more() or current_side.has_more() {
     spec so_far = progress(target_side, current_side, merged)
 
@@ -87,25 +91,26 @@ pub fn replay(
     proof if in_order and outcome is not :conflict { merge_grows(so_far, group, outcome) }
 
     (in_target, in_current) = (group.target.span, group.current.span)
+    at = in_current.start + size_of(merged) - size_of(current)
     elements = match outcome {
       :keep => continue
       :put(added) => added
       :conflict => {
         conflicts.push(Conflict { source: group.source, target: in_target, current: in_current })
+        starts.push(at)
         if on_conflict != :take_target { continue }
         pieces.slice(target, in_target.start, in_target.end)
       }
     }
 
-    at = in_current.start + size_of(merged) - size_of(current)
     proof if in_order { splice_follows(so_far, group, ids(elements), order) }
 
     merged = pieces.splice(merged, at, at + in_current.size(), elements)
   }
 
   proof if in_order and conflicts.size == 0 { merge_ends(target_side, current_side, merged) }
-  if on_conflict == :refuse and not conflicts.is_empty() { return (current, conflicts) }
-  (merged, conflicts)
+  if on_conflict == :refuse and not conflicts.is_empty() { merged = current }
+  Replayed { tree: merged, conflicts, starts }
 }
 
 // Applies README.md's three rules.

@@ -164,9 +164,22 @@ pub fn PieceTable.replay(
     if are_own and (old self).is_aligned_with(snapshot) { @is_aligned_with(snapshot) }
   }
 
-  (merged, conflicts) = merge.replay(source.tree, target.tree, @tree, on_conflict, @order)
-  @tree = merged
-  conflicts
+  choice: OnConflict = if on_conflict == :keep_both { :keep_current } else { on_conflict }
+  replayed = merge.replay(source.tree, target.tree, @tree, choice, @order)
+  @tree = replayed.tree
+  if on_conflict == :keep_both { @paste_targets(target, replayed.conflicts, replayed.starts) }
+  replayed.conflicts
+}
+
+// Puts each conflict's span in the target after its current one, which is at its place in `starts`.
+//
+// Pasting makes those elements new ones, as they have to be for reports to stay exact. Both spans
+// may hold the same element, and another snapshot may have the two in the opposite order.
+fn PieceTable.paste_targets(edit self, target: Snapshot, conflicts: [Conflict], starts: [Int]) {
+  for index, conflict in reverse conflicts {
+    clip = target.slice(conflict.target.start, conflict.target.end)
+    @paste(starts[index] + conflict.current.size(), clip)
+  }
 }
 
 // Returns the element at a position without copying it, or none if there's no such position.

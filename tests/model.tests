@@ -20,6 +20,12 @@ data Entry { value: Int, serial: Int }
 
 fn values_of(entries: [Entry]) -> List<Int> { entries.map(entry => entry.value) }
 
+fn numbered(values: [Int], edit next_serial: Int) -> List<Entry> {
+  entries = List.filled_by(values.size, i => Entry { value: values[i], serial: next_serial + i })
+  next_serial += values.size
+  entries
+}
+
 // A snapshot, beside a copy of what the plain list held then.
 type Saved { snapshot: Snapshot, model: List<Entry> }
 
@@ -42,8 +48,7 @@ fn Trial.range(self, one: u16, other: u16) -> (Int, Int) {
 fn Trial.new_values(self, count: Int) -> List<Int> { List.filled_by(count, i => @next_serial + i) }
 
 fn Trial.replace_in_model(edit self, start: Int, end: Int, values: [Int]) {
-  entries = List.filled_by(values.size, i => Entry { value: values[i], serial: @next_serial + i })
-  @next_serial += values.size
+  entries = numbered(values, edit @next_serial)
   @model.replace_range(start, end, entries)
 }
 
@@ -223,6 +228,7 @@ fn expected_replay(
   target: [Entry],
   current: [Entry],
   choice: OnConflict,
+  edit next_serial: Int,
 ) -> (List<Entry>, List<Conflict>) {
   (to_target, to_current) = (expected_changes(source, target), expected_changes(source, current))
   var merged = List<Entry>(), conflicts = List<Conflict>(), done = 0
@@ -236,6 +242,9 @@ fn expected_replay(
     } else {
       conflicts.push(Conflict { source: group, target: theirs.span, current: ours.span })
       merged.extend(if choice == :take_target { theirs.entries } else { ours.entries })
+      if choice == :keep_both {
+        merged.extend(numbered(values_of(theirs.entries), edit next_serial))
+      }
     }
   }
 
@@ -244,7 +253,8 @@ fn expected_replay(
 }
 
 fn Trial.replay(edit self, source: Saved, target: Saved, choice: OnConflict) {
-  (merged, conflicts) = expected_replay(source.model, target.model, @model, choice)
+  (merged, conflicts) =
+    expected_replay(source.model, target.model, @model, choice, edit @next_serial)
   expect @table.replay(source.snapshot, target.snapshot, choice) == conflicts
 
   // This checks the three rules themselves: they lose no element, and repeat none.
@@ -306,7 +316,7 @@ test "and when branches of a short sequence are merged again and again" {
       7 => :paste(one, other, other, count)
       8 => :save_slice(one, other)
       9..=11 => :restore(one)
-      else => :replay(one, other, OnConflict.all[rng.below(3)])
+      else => :replay(one, other, OnConflict.all[rng.below(OnConflict.all.size)])
     })
 
     trial.check_contents()

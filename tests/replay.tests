@@ -118,6 +118,7 @@ test "each choice gets the same conflicts, and decides what becomes of them" {
     :refuse => "12abcyfgh"
     :keep_current => "12abcyfgZ"
     :take_target => "12abXXXefgZ"
+    :keep_both => "12abcyXXXefgZ"
   }
 }
 
@@ -146,7 +147,11 @@ test "changes that touch through others are one conflict" {
 
   choice = each(OnConflict.all)
   expect table.replay(a, c, choice) == [conflict((1, 5), (1, 4), (1, 4))]
-  expect text_of(table) == if choice == :take_target { "aXcef" } else { "abdYf" }
+  expect text_of(table) == match choice {
+    :refuse | :keep_current => "abdYf"
+    :take_target => "aXcef"
+    :keep_both => "abdYXcef"
+  }
 }
 
 test "by default, one conflict holds back the other changes too" {
@@ -160,4 +165,126 @@ test "by default, one conflict holds back the other changes too" {
 
   expect table.replay(a, b) == [conflict((3, 3), (4, 5), (3, 4))]
   expect text_of(table) == "abc!"
+}
+
+test "keeping both puts the target's span after the current one" {
+  var table = document("eggs,")
+  a = table.snapshot()
+  write(edit table, 5, 5, "milk,")
+  b = table.snapshot()
+  table.restore(a)
+  write(edit table, 5, 5, "tea,")
+  c = table.snapshot()
+
+  expect table.replay(a, b, :keep_both) == [conflict((5, 5), (5, 10), (5, 9))]
+  expect text_of(table) == "eggs,tea,milk,"
+  expect c.changes_to(table.snapshot()) == [change((9, 9), (9, 14))]
+  expect table.list_of(b) == "eggs,milk,".bytes
+}
+
+test "keeping both returns the spans from before the call, and isn't the default" {
+  var table = document("the quick fox")
+  a = table.snapshot()
+  write(edit table, 4, 9, "sly")
+  write(edit table, 11, 11, " naps")
+  b = table.snapshot()
+  table.restore(a)
+  write(edit table, 4, 9, "big,")
+  write(edit table, 0, 0, "so ")
+
+  conflicts = [conflict((4, 9), (4, 7), (7, 11))]
+  expect table.replay(a, b) == conflicts
+  expect text_of(table) == "so the big, fox"
+
+  choice = each(OnConflict.all)
+  expect table.replay(a, b, choice) == conflicts
+  expect text_of(table) == match choice {
+    :refuse => "so the big, fox"
+    :keep_current => "so the big, fox naps"
+    :take_target => "so the sly fox naps"
+    :keep_both => "so the big,sly fox naps"
+  }
+}
+
+test "a delete is undone beside what was typed in its place" {
+  var table = document("one two three")
+  a = table.snapshot()
+  table.delete(4, 8)
+  b = table.snapshot()
+  write(edit table, 4, 4, "2 ")
+
+  expect table.replay(b, a, :keep_both) == [conflict((4, 4), (4, 8), (4, 6))]
+  expect text_of(table) == "one 2 two three"
+}
+
+test "both spans are kept even if they read the same, and the groups between go through" {
+  var table = document("abcdef")
+  a = table.snapshot()
+  write(edit table, 6, 6, "YY")
+  table.delete(2, 4)
+  write(edit table, 0, 0, "X")
+  b = table.snapshot()
+  table.restore(a)
+  write(edit table, 6, 6, "2")
+  write(edit table, 0, 0, "X")
+
+  expect table.replay(a, b, :keep_both)
+    == [conflict((0, 0), (0, 1), (0, 1)), conflict((6, 6), (5, 7), (7, 8))]
+  expect text_of(table) == "XXabef2YY"
+}
+
+test "either of the spans that are kept may be empty" {
+  var table = document("abcdef")
+  a = table.snapshot()
+  write(edit table, 2, 2, "X")
+  b = table.snapshot()
+  table.restore(a)
+  table.delete(1, 4)
+  c = table.snapshot()
+
+  expect table.replay(a, b, :keep_both) == [conflict((1, 4), (1, 5), (1, 1))]
+  expect text_of(table) == "abXcdef"
+  table.restore(b)
+  expect table.replay(a, c, :keep_both) == [conflict((1, 4), (1, 1), (1, 5))]
+  expect text_of(table) == "abXcdef"
+}
+
+test "with no conflicts, keeping both brings back the same elements" {
+  var table = document("the quick fox")
+  a = table.snapshot()
+  write(edit table, 4, 9, "sly")
+  b = table.snapshot()
+  write(edit table, 11, 11, " naps")
+
+  expect table.replay(b, a, :keep_both) == []
+  expect text_of(table) == "the quick fox naps"
+  expect a.changes_to(table.snapshot()) == [change((13, 13), (13, 18))]
+}
+
+test "two branches that are merged each way round can be compared" {
+  var table = document("")
+  a = table.snapshot()
+  write(edit table, 0, 0, "milk,")
+  b = table.snapshot()
+  write(edit table, 0, 5, "tea,")
+  c = table.snapshot()
+
+  expect table.replay(a, b, :keep_both).size == 1 and text_of(table) == "tea,milk,"
+  tea_first = table.snapshot()
+  table.restore(b)
+  expect table.replay(a, c, :keep_both).size == 1 and text_of(table) == "milk,tea,"
+  expect b.changes_to(table.snapshot()) == [change((5, 5), (5, 9))]
+  expect tea_first.changes_to(table.snapshot()) == [change((0, 9), (0, 9))]
+}
+
+test "an element that's in both spans is kept twice, and the second is a new one" {
+  var table = document("")
+  a = table.snapshot()
+  write(edit table, 0, 0, "XY")
+  b = table.snapshot()
+  write(edit table, 1, 2, "Z")
+
+  expect table.replay(a, b, :keep_both) == [conflict((0, 0), (0, 2), (0, 2))]
+  expect text_of(table) == "XZXY"
+  expect table.slice(0, 1).changes_to(table.slice(2, 3)) == [change((0, 1), (0, 1))]
 }
