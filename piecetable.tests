@@ -47,6 +47,17 @@ test "a replay brings back elements that can't be copied, and stores nothing" {
   expect table.storage.size == 3
 }
 
+test "and so does one that keeps both sides of a conflict" {
+  var table = PieceTable<Ticket>.new([Ticket { number: 1 }])
+  first = table.snapshot()
+  table.delete(0, 1)
+  second = table.snapshot()
+  table.insert(0, [Ticket { number: 2 }])
+  expect table.replay(second, first, :keep_both).size == 1
+  expect table.runs().flat_map(run => run.map(ticket => ticket.number)) == [2, 1]
+  expect table.storage.size == 2
+}
+
 test "a long run of typing is one piece, which reads across blocks of storage" {
   var table = PieceTable<Int>.new([0, 3001])
   for n in 1..=3000 { table.insert(n, [n]) }

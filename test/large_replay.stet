@@ -1,4 +1,5 @@
 // Times a merge of two branches of 100,000 edits each, and then undoing keystrokes in the result.
+// Also times keeping both sides of 100,000 conflicts.
 import piecetable { PieceTable }
 
 const length = 10_000_000
@@ -15,17 +16,17 @@ fn check_time(what: Str, work: fn()) {
   if taken >= 2s { panic("{what} should take under 2s") }
 }
 
-fn insert_every_100(edit table: PieceTable<u8>, offset: Int) {
-  for i in reverse 0..length / 100 { table.insert(100 * i + offset, [1]) }
+fn insert_every_100(edit table: PieceTable<u8>, offset: Int, element: u8) {
+  for i in reverse 0..length / 100 { table.insert(100 * i + offset, [element]) }
 }
 
-fn main() {
+fn merge_and_undo() {
   var table = PieceTable.new(List.filled(length, u8(0)))
   original = table.snapshot()
-  insert_every_100(edit table, 0)
+  insert_every_100(edit table, 0, 1)
   branch = table.snapshot()
   table.restore(original)
-  insert_every_100(edit table, 50)
+  insert_every_100(edit table, 50, 1)
 
   check_time(
     "the merge",
@@ -47,4 +48,27 @@ fn main() {
 
   check(table.size() == 10_210_000, "the size after undoing")
   check(not table.runs().any(run => run.has(2)), "the elements that were undone")
+}
+
+fn keep_both() {
+  var table = PieceTable.new(List.filled(length, u8(0)))
+  original = table.snapshot()
+  insert_every_100(edit table, 0, 1)
+  branch = table.snapshot()
+  table.restore(original)
+  insert_every_100(edit table, 0, 2)
+
+  check_time(
+    "keeping both",
+    () => check(table.replay(original, branch, :keep_both).size == 100_000, "the conflicts kept"),
+  )
+  check(table.size() == 10_200_000, "the size after keeping both")
+  pattern = List.filled(1, u8(2)) + [1] + List.filled(100, u8(0))
+  elements = table.list()
+  check(elements.chunks(102).all(chunk => chunk == pattern), "the elements after keeping both")
+}
+
+fn main() {
+  merge_and_undo()
+  keep_both()
 }

@@ -56,6 +56,11 @@ test "a replay copies no element" {
   table.delete(10, 20)
   second = table.snapshot()
   table.insert(10, elements(1))
+  third = table.snapshot()
   expect_no_copy(() => expect table.replay(second, first, :take_target).size == 1)
   expect first.changes_to(table.snapshot()) == []
+
+  table.restore(third)
+  expect_no_copy(() => expect table.replay(second, first, :keep_both).size == 1)
+  expect table.size() == 101
 }

@@ -190,7 +190,25 @@ test "a merge takes about the steps of comparing the three sequences and making 
 
   is_one_group = branches is :touching_deletes | :touching_replaces
   limit = compare_steps + if is_one_group { 0 } else { edit_steps }
-  expect steps(() => _ = table.replay(source, target, :take_target)) <= 2 * limit
+  taking_target = steps(() => _ = table.replay(source, target, :take_target))
+  expect taking_target <= 2 * limit
+
+  table.restore(current)
+  expect steps(() => _ = table.replay(source, target, :keep_both)) <= 2 * taking_target
+}
+
+// Keeping both visits each piece of the target's span, but comparing has had to as well.
+test "keeping both takes about the steps of taking the target, when a conflict has many pieces" {
+  var table = fragmented(14, 3)
+  first = table.snapshot()
+  table.delete(3000, 3000 + 3 * each(1, 100, 10_000))
+  second = table.snapshot()
+  table.insert(3000, [1])
+  current = table.snapshot()
+
+  taking_target = steps(() => expect table.replay(second, first, :take_target).size == 1)
+  table.restore(current)
+  expect steps(() => expect table.replay(second, first, :keep_both).size == 1) <= 2 * taking_target
 }
 
 test "calls that visit every piece take a few steps for each" {

@@ -1,5 +1,5 @@
 // A table refuses the snapshots of one that has another id.
-import piecetable { PieceTable, Snapshot }
+import piecetable { OnConflict, PieceTable, Snapshot }
 import sim
 import tasks
 
@@ -70,6 +70,16 @@ test "an empty slice of another table's slice can't be pasted" {
 test "another table's snapshot can't be replayed, even if there's nothing to replay" {
   use = each(Use.replay_from, Use.replay_to, Use.replay_both)
   expect_panic(() => use.make(table_of("abcdef", 1), table_of("", 2).snapshot()))
+}
+
+test "that holds whatever the choice for conflicts" {
+  (own, other) = (table_of("abcdef", 1).snapshot(), table_of("", 2).snapshot())
+  (source, target) = each((own, other), (other, own), (other, other))
+  choice = each(OnConflict.all)
+  expect_panic(() => {
+    var table = table_of("abcdef", 1)
+    _ = table.replay(source, target, choice)
+  })
 }
 
 test "a table that's started from another's list refuses the old snapshots" {
