@@ -60,6 +60,10 @@ pub fn replay(
 
   claim every id in ids(result.tree) { ids(target).has(id) or ids(current).has(id) }
   claim every conflict in result.conflicts { three.has_spans_of(conflict) }
+  claim if on_conflict == :keep_current {
+    are_kept_at(result.conflicts, result.starts, ids(current), ids(result.tree))
+  }
+
   claim if on_conflict == :refuse and result.conflicts.size > 0 { result.tree == current }
   claim if in_order { follows(ids(result.tree), order) }
   claim if in_order and result.conflicts.size == 0 { three.merge_to(ids(result.tree)) }
@@ -85,6 +89,7 @@ pub fn replay(
     }
 
     invariant if in_order and conflicts.size == 0 { so_far.is_merged() }
+    invariant if on_conflict == :keep_current { so_far.has_kept(conflicts, starts) }
 
     group = next_group(edit target_side, edit current_side)
     outcome = group.outcome()
@@ -301,4 +306,21 @@ pub spec fn Three.has_spans_of(self, conflict: Conflict) -> Bool {
   conflict.source.end <= @source.size
     and conflict.target.end <= @target.size
     and conflict.current.end <= @current.size
+}
+
+// `merged` has each conflict's current span at its place in `starts`, and those are in order.
+pub spec fn are_kept_at(conflicts: [Conflict], starts: [Int], current: [Id], merged: [Id]) -> Bool {
+  are_placed(conflicts, starts, merged.size) and every i, conflict in conflicts {
+    conflict.current.end <= current.size
+      and merged[starts[i]..starts[i] + conflict.current.size()]
+        == current[conflict.current.start..conflict.current.end]
+  }
+}
+
+// The conflicts' current spans fit at `starts` in a sequence of this size, one after another.
+pub spec fn are_placed(conflicts: [Conflict], starts: [Int], size: Int) -> Bool {
+  starts.size == conflicts.size and every i, conflict in conflicts {
+    end = starts[i] + conflict.current.size()
+    0 <= starts[i] and end <= size and (i + 1 == starts.size or end <= starts[i + 1])
+  }
 }

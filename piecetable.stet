@@ -176,6 +176,16 @@ pub fn PieceTable.replay(
 // Pasting makes those elements new ones, as they have to be for reports to stay exact. Both spans
 // may hold the same element, and another snapshot may have the two in the opposite order.
 fn PieceTable.paste_targets(edit self, target: Snapshot, conflicts: [Conflict], starts: [Int]) {
+  require @covers(target)
+  proved require merge.are_placed(conflicts, starts, @size())
+  proved require every conflict in conflicts { conflict.target.end <= target.size() }
+  claim @id == old @id and identical(@stored(), (old self).stored())
+  claim if conflicts.size == 0 { @ids() == (old self).ids() }
+  claim every id in (old self).ids() { @ids().has(id) }
+  claim every snapshot: Snapshot {
+    if (old self).is_aligned_with(snapshot) { @is_aligned_with(snapshot) }
+  }
+
   for index, conflict in reverse conflicts {
     clip = target.slice(conflict.target.start, conflict.target.end)
     @paste(starts[index] + conflict.current.size(), clip)

@@ -281,6 +281,13 @@ spec fn Progress.is_merged(self) -> Bool {
   )
 }
 
+// The conflicts so far are all in that part, where no later group can move them.
+spec fn Progress.has_kept(self, conflicts: [Conflict], starts: [Int]) -> Bool {
+  require @has_rest()
+
+  are_kept_at(conflicts, starts, @three.current, @merged[..@position(@done.current)])
+}
+
 // A stretch that both sides have is already merged.
 proof fn merge_skips(so_far: Progress, until: Done) {
   spec three = so_far.three
