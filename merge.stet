@@ -308,12 +308,14 @@ pub spec fn Three.has_spans_of(self, conflict: Conflict) -> Bool {
     and conflict.current.end <= @current.size
 }
 
-// `merged` has each conflict's current span at its place in `starts`, and those are in order.
+// `merged` has each conflict's current span at its place in `starts`, and those are in order. Each
+// follows the element that it did before, which fixes the place of an empty one.
 pub spec fn are_kept_at(conflicts: [Conflict], starts: [Int], current: [Id], merged: [Id]) -> Bool {
   are_placed(conflicts, starts, merged.size) and every i, conflict in conflicts {
     conflict.current.end <= current.size
       and merged[starts[i]..starts[i] + conflict.current.size()]
         == current[conflict.current.start..conflict.current.end]
+      and merged.get(starts[i] - 1) == current.get(conflict.current.start - 1)
   }
 }
 
@@ -323,4 +325,45 @@ pub spec fn are_placed(conflicts: [Conflict], starts: [Int], size: Int) -> Bool 
     end = starts[i] + conflict.current.size()
     0 <= starts[i] and end <= size and (i + 1 == starts.size or end <= starts[i + 1])
   }
+}
+
+// `kept`, with each conflict's span in the target put straight after its current one.
+pub spec fn with_targets<T: Exact>(
+  kept: [T],
+  target: [T],
+  conflicts: [Conflict],
+  starts: [Int],
+) -> [T] {
+  require are_placed(conflicts, starts, kept.size)
+  require every conflict in conflicts { conflict.target.end <= target.size }
+
+  kept[..end_of(conflicts, starts, 0, kept.size)] + targets_from(kept, target, conflicts, starts, 0)
+}
+
+// The part of that which begins with one conflict's span in the target.
+pub spec fn targets_from<T: Exact>(
+  kept: [T],
+  target: [T],
+  conflicts: [Conflict],
+  starts: [Int],
+  index: Int,
+) -> [T] {
+  require are_placed(conflicts, starts, kept.size), 0 <= index <= conflicts.size
+  require every conflict in conflicts { conflict.target.end <= target.size }
+  decreases conflicts.size - index
+
+  conflict = conflicts.get(index) else return []
+  start = end_of(conflicts, starts, index, kept.size)
+  end = end_of(conflicts, starts, index + 1, kept.size)
+  target[conflict.target.start..conflict.target.end]
+    + kept[start..end]
+    + targets_from(kept, target, conflicts, starts, index + 1)
+}
+
+// Where a conflict's current span ends. After the last conflict, it's where the sequence does.
+pub spec fn end_of(conflicts: [Conflict], starts: [Int], index: Int, size: Int) -> Int {
+  require starts.size == conflicts.size
+
+  conflict = conflicts.get(index) else return size
+  starts[index] + conflict.current.size()
 }

@@ -159,6 +159,15 @@ pub fn PieceTable.replay(
   claim if are_own and result.size == 0 { three.merge_to(@ids()) }
   claim if are_own and on_conflict != :take_target { three.lose_nothing_in(@ids()) }
 
+  // Keeping both is keeping current, with the target's spans added. proved.stet makes both calls.
+  claim if on_conflict is :keep_current | :keep_both {
+    kept = merge.replay(source.tree, target.tree, old @tree, :keep_current, old @order)
+    elements = look_up(@stored(), pieces.addresses(kept.tree))
+    both = merge.with_targets(elements, @contents_of(target), kept.conflicts, kept.starts)
+    result == kept.conflicts
+      and identical(@contents(), if on_conflict == :keep_both { both } else { elements })
+  }
+
   // Whatever the choice, no element is there twice, or out of order with any snapshot.
   claim every snapshot: Snapshot {
     if are_own and (old self).is_aligned_with(snapshot) { @is_aligned_with(snapshot) }
@@ -179,7 +188,11 @@ fn PieceTable.paste_targets(edit self, target: Snapshot, conflicts: [Conflict], 
   require @covers(target)
   proved require merge.are_placed(conflicts, starts, @size())
   proved require every conflict in conflicts { conflict.target.end <= target.size() }
+
+  spec kept = (old self).contents()
+  spec of_target = (old self).contents_of(target)
   claim @id == old @id and identical(@stored(), (old self).stored())
+  claim identical(@contents(), merge.with_targets(kept, of_target, conflicts, starts))
   claim if conflicts.size == 0 { @ids() == (old self).ids() }
   claim every id in (old self).ids() { @ids().has(id) }
   claim every snapshot: Snapshot {
@@ -187,6 +200,11 @@ fn PieceTable.paste_targets(edit self, target: Snapshot, conflicts: [Conflict], 
   }
 
   for index, conflict in reverse conflicts {
+    spec untouched = kept[..merge.end_of(conflicts, starts, index, kept.size)]
+    spec done = merge.targets_from(kept, of_target, conflicts, starts, index)
+
+    invariant identical(@contents(), untouched + done)
+
     clip = target.slice(conflict.target.start, conflict.target.end)
     @paste(starts[index] + conflict.current.size(), clip)
   }

@@ -255,6 +255,34 @@ pub fn History.replay(edit self, source: Size, target: Size, choice: OnConflict)
   @table.replay(@saved[source], @saved[target], choice)
 }
 
+// Keeping both returns the same conflicts as keeping current. Each reads as its current span and
+// then its target span, and the rest of the sequence is as keeping current leaves it.
+pub fn keep_current_and_both(
+  edit table: PieceTable<Int>,
+  source: Snapshot,
+  target: Snapshot,
+) -> ProofOnly<Bool> {
+  require table.covers(source), table.covers(target)
+  claim result
+
+  current = table.snapshot()
+  conflicts = table.replay(source, target, :keep_current)
+  kept = table.snapshot()
+  table.restore(current)
+  again = table.replay(source, target, :keep_both)
+  proof_only(
+    again == conflicts and any starts: List<Int> {
+      merge.are_kept_at(conflicts, starts, current.ids(), kept.ids())
+        and table.contents() == merge.with_targets(
+          table.contents_of(kept),
+          table.contents_of(target),
+          conflicts,
+          starts,
+        )
+    }
+  )
+}
+
 // A generic function's claims are proved for the types that it's called with, and an importer that
 // relies on one proves it again for its own. So these check them for other kinds of element:
 // floats, whose NaN isn't equal to itself, and elements that hold sequences.
