@@ -66,8 +66,13 @@ fn main() {
     Console.print("{was}: {theirs} or {ours}?")  // quick: sly or red?
   }
 
+  unmerged = table.snapshot()
   _ = table.replay(first, branch, :keep_current)
   Console.print(table.list().utf8_lossy())  // the red fox naps
+
+  table.restore(unmerged)
+  _ = table.replay(first, branch, :keep_both)
+  Console.print(table.list().utf8_lossy())  // the redsly fox naps
 }
 ```
 
@@ -135,13 +140,14 @@ The pieces are in a balanced tree whose nodes are shared between snapshots. Neig
 **Reports**
 - For two snapshots of one table, applying a report to the first yields the second, and the two are the same outside the reported spans.
 - A report's changes are in order, are never empty and never touch.
-- For any two snapshots or slices of one table, after any series of calls, a report names just the elements that only one of them has. An element that's inserted or pasted is a new one, whatever its value, and the others stay the same ones through edits, slices, `restore` and `replay`.
+- For any two snapshots or slices of one table, after any series of calls, a report names just the elements that only one of them has. An element that's inserted or pasted is a new one, whatever its value, and the others stay the same ones through edits, slices, `restore` and `replay`. That leaves out the target spans that `:keep_both` pastes.
 - So the report across one `replace` or `paste` is just that edit, and across an edit that was undone it's empty.
 - One table's snapshots never hold the same element twice, or two elements in different orders, which is what comparing them relies on.
 
 **Replays,** for any two of a table's snapshots or slices, after any series of calls
 - If a replay returns no conflicts, the sequence has just the elements that it had, less those that the target removed, plus those that the target added.
-- With any choice, no element is there twice, and those that came from the sequence or the target are in the order that they had there.
+- With any choice, no element is there twice, and those that came from the sequence or the target are in the order that they had there. Here, what `:keep_both` pastes doesn't count as the target's.
+- Keeping both returns the same conflicts as keeping current. Each reads as its whole current span and then its whole target span, and the rest of the sequence reads just as keeping current leaves it.
 - A refused replay changes nothing. Unless you take the target, the only elements that a replay removes are ones that the target removed.
 - A replay stores nothing, and each conflict's three spans are in range.
 
@@ -157,12 +163,12 @@ The pieces are in a balanced tree whose nodes are shared between snapshots. Neig
 - They say nothing about time, or about where elements are in memory.
 
 ## What's only tested
-- **Which groups are conflicts,** their exact spans and order, and the rest of what `:keep_current` and `:take_target` do when there are some. tests/replay.tests has examples. tests/model.tests compares replays with the three rules on a plain list, for generated histories and for every way that three snapshots can share five elements.
+- **Which groups are conflicts,** their exact spans and order, and the rest of what `:keep_current` and `:take_target` do when there are some. Also that all the elements that `:keep_both` pastes are new ones. tests/replay.tests has examples. tests/model.tests compares replays with the three rules on a plain list, for generated histories and for every way that three snapshots can share five elements.
 - **Stored elements aren't copied or moved.** storage.tests and tests/copying.tests count the bytes that each call allocates. Another test edits elements that can't be copied, and test/no_copy.sh checks that a program can't copy a table.
 - **Spare room is freed.** tests/spare_room.tests checks that it makes no difference to the bytes that a table holds. test/memory.stet checks a program's peak memory, for short reads into large buffers and for an insert of 170 million samples.
 - **The times under Calls.** tests/costs.tests holds the calls to a number of the test runner's steps, on tables of up to 65,536 pieces or 2,000 blocks of storage. Comparing is only quick because Stet's `==` doesn't look inside a node that both sides share, and those tests fail if it does.
 - **How many pieces there are:** that an edit adds two at most, and that neighbours merge.
 - **Importing.** test/import.sh adds the package to a new project, and releases the examples above, a program that makes every call on nine types of element, and one that relies on the claims.
-- **Size.** test/large.stet makes 100,000 edits and reports on a sequence of 2^36 elements, and undoes them by a replay. test/large_replay.stet allows two seconds to merge two branches of 100,000 edits each, and two more to undo 10,000 keystrokes in the result.
+- **Size.** test/large.stet makes 100,000 edits and reports on a sequence of 2^36 elements, and undoes them by a replay. test/large_replay.stet allows two seconds to merge two branches of 100,000 edits each, two more to undo 10,000 keystrokes in the result, and two to keep both sides of 100,000 conflicts.
 
 tests/model.tests also runs generated edits and replays beside a plain list, and compares the contents, snapshots and reports. tests/two_tables.tests gives each call another table's snapshots. The microseconds above were measured, and no test checks them.

@@ -39,7 +39,8 @@ readme_example 1 | check_release \
 readme_example 2 | check_release \
 'the quick fox naps
 quick: sly or red?
-the red fox naps'
+the red fox naps
+the redsly fox naps'
 
 # Generic code is checked again for each type of element, so this makes every call on each kind.
 check_release 'done' <<'END'
