@@ -140,16 +140,20 @@ The pieces are in a balanced tree whose nodes are shared between snapshots. Neig
 **Reports**
 - For two snapshots of one table, applying a report to the first yields the second, and the two are the same outside the reported spans.
 - A report's changes are in order, are never empty and never touch.
-- For any two snapshots or slices of one table, after any series of calls, a report names just the elements that only one of them has. An element that's inserted or pasted is a new one, whatever its value, and the others stay the same ones through edits, slices, `restore` and `replay`. That leaves out the target spans that `:keep_both` pastes.
+- For any two snapshots or slices of one table, after any series of calls, a report names just the elements that only one of them has.
+- An element that you insert or paste is a new one, whatever its value. The others stay the same ones through edits, slices, `restore` and `replay`.
 - So the report across one `replace` or `paste` is just that edit, and across an edit that was undone it's empty.
 - One table's snapshots never hold the same element twice, or two elements in different orders, which is what comparing them relies on.
 
 **Replays,** for any two of a table's snapshots or slices, after any series of calls
 - If a replay returns no conflicts, the sequence has just the elements that it had, less those that the target removed, plus those that the target added.
-- With any choice, no element is there twice, and those that came from the sequence or the target are in the order that they had there. Here, what `:keep_both` pastes doesn't count as the target's.
-- Keeping both returns the same conflicts as keeping current. Each reads as its whole current span and then its whole target span, and the rest of the sequence reads just as keeping current leaves it.
-- A refused replay changes nothing. Unless you take the target, the only elements that a replay removes are ones that the target removed.
+- A refused replay changes nothing.
+- Unless you take the target, a replay removes only elements that the target removed.
+- With any choice, no element is there twice, and elements keep the order that they had in the sequence or the target. That doesn't count what `:keep_both` pastes, which can repeat content, as any paste can.
+- Keeping both returns the same conflicts as keeping current, and reads the same outside them. Each conflict reads as the current span that's returned for it, and then the target span.
 - A replay stores nothing, and each conflict's three spans are in range.
+
+Finding the conflicts is only tested. So it isn't proved that a replay goes through when it should, or that a conflict's spans hold all that each side has there, which keeping both needs in order to lose nothing.
 
 **The tree**
 - It stays balanced, so its height is at most 2 log₂(p + 1) + 1.
@@ -158,12 +162,12 @@ The pieces are in a balanced tree whose nodes are shared between snapshots. Neig
 ### Where the proofs stop
 - Each call's claims are checked for tables of Int, F32, Text and `List<Text?>`. The rules that span several calls are in proved.stet, and are checked for Int. The package's code never looks inside an element, and a program that relies on a claim proves it again for its own type.
 - They're about calls that return. Positions, `covers`, and the limits of 2^56 elements and 2^56 pasted pieces are checked at run time, and panic. An importer under `must only panic explicitly` has to test its positions and `covers` itself after an edit, and `table_id` before it compares two snapshots whose origin the prover can't see.
-- If two tables share an id, a report on their snapshots can miss changes: for new tables of "abc" and "xyz", it's empty. Once one has restored the other's snapshot, its own reports still apply, but may name more than what changed, and its replays may merge wrongly. Replaying the other's snapshot has the same effect.
+- If two tables share an id, as they do if neither was given one, a report on their snapshots can miss changes: for new tables of "abc" and "xyz", it's empty. Once one has restored the other's snapshot, its own reports still apply, but may name more than what changed, and its replays may merge wrongly. Replaying the other's snapshot has the same effect.
 - The rules about ids and reports cover today's calls, and any edit that's added as a method of the table. A new way to make a snapshot has to be added to `Step` in proved.stet.
-- They say nothing about time, or about where elements are in memory.
+- They say nothing about time, or about where elements are in memory. REVIEWS.md has two cases that are slower than Calls says: a long series of undos by `replay`, and comparing in a program that's built for JavaScript.
 
 ## What's only tested
-- **Which groups are conflicts,** their exact spans and order, and the rest of what `:keep_current` and `:take_target` do when there are some. Also that all the elements that `:keep_both` pastes are new ones. tests/replay.tests has examples. tests/model.tests compares replays with the three rules on a plain list, for generated histories and for every way that three snapshots can share five elements.
+- **Conflicts:** which groups are conflicts, and their exact spans and order. When there are some, it's also only tested that the other groups go through, that `:take_target` gives each conflict the target's elements, and that all that `:keep_both` pastes counts as new. tests/replay.tests has examples. tests/model.tests compares replays with the three rules on a plain list, for generated histories and for every way that three snapshots can share five elements.
 - **Stored elements aren't copied or moved.** storage.tests and tests/copying.tests count the bytes that each call allocates. Another test edits elements that can't be copied, and test/no_copy.sh checks that a program can't copy a table.
 - **Spare room is freed.** tests/spare_room.tests checks that it makes no difference to the bytes that a table holds. test/memory.stet checks a program's peak memory, for short reads into large buffers and for an insert of 170 million samples.
 - **The times under Calls.** tests/costs.tests holds the calls to a number of the test runner's steps, on tables of up to 65,536 pieces or 2,000 blocks of storage. Comparing is only quick because Stet's `==` doesn't look inside a node that both sides share, and those tests fail if it does.
