@@ -1,6 +1,7 @@
 // Holds the calls to the times in README.md. The test runner counts steps, so no result here
 // depends on the machine or its load.
-import piecetable { PieceTable }
+import piecetable { PieceTable, Snapshot }
+import random
 import runtime
 
 fn steps_so_far() -> Int {
@@ -152,6 +153,61 @@ test "undoing an edit takes steps for the edits since, and leaves the other piec
   expect steps(() => expect table.replay(second, first) == []) <= limit
   expect steps(() => expect last.changes_to(table.snapshot()).size == 1)
     <= Call.compare_one_edit.limit(16)
+}
+
+fn edit_at_random(edit table: PieceTable<u8>, edit rng: random.Rng) {
+  at = rng.below(table.size() - 2)
+  match rng.below(4) {
+    0 => table.insert(at, [1])
+    1 => table.delete(at, at + 2)
+    2 => table.replace(at, at + 1, [1, 1])
+    else => table.paste(at, table.slice(0, 2))
+  }
+}
+
+// Replays one edit on a sequence that has `kept` others, and takes the report across that.
+fn expect_quick_replay(edit table: PieceTable<u8>, source: Snapshot, target: Snapshot, kept: Int) {
+  before = table.snapshot()
+  expect steps(() => expect table.replay(source, target) == [])
+    <= (kept + 1) * Call.replay_one_edit.limit(11)
+  expect steps(() => expect before.changes_to(table.snapshot()).size == 1)
+    <= (kept + 1) * Call.compare_one_edit.limit(11)
+}
+
+// An undo can be redone by replaying the edit forwards, or by undoing the undo.
+type Redo = forwards | from_undo
+
+test "a replay and its report take steps for the edits kept, whatever was replayed before" {
+  var table = PieceTable.new(List.filled(10_000_000, u8(0))), rng = random.new(each(1, 2))
+  var saved: List<Snapshot> = [table.snapshot()]
+  for _ in 0..600 {
+    edit_at_random(edit table, edit rng)
+    saved.push(table.snapshot())
+  }
+
+  (redo, most_kept) = (each(Redo.all), each(0, 1, 3))
+  var undos = List<(Snapshot, Snapshot)>(), kept = 0
+  for _ in 0..4 {
+    if kept < most_kept {
+      edit_at_random(edit table, edit rng)
+      kept += 1
+    }
+
+    for _ in 0..rng.below(saved.size - undos.size) {
+      (at, before) = (saved.size - 1 - undos.size, table.snapshot())
+      expect_quick_replay(edit table, saved[at], saved[at - 1], kept)
+      undos.push((before, table.snapshot()))
+    }
+
+    for _ in 0..rng.below(undos.size + 1) {
+      at = saved.size - 1 - undos.size
+      (before, after) = undos.pop() else panic("there's an undo for each redo")
+      match redo {
+        :forwards => expect_quick_replay(edit table, saved[at], saved[at + 1], kept)
+        :from_undo => expect_quick_replay(edit table, after, before, kept)
+      }
+    }
+  }
 }
 
 // Two branches that each make the same kind of edit at every fourth element. Edits that touch make
