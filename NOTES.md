@@ -18,6 +18,7 @@
 12. A replay stores and copies no element. It costs about as much as comparing the three sequences, plus an edit for each group.
 13. Keeping both loses nothing from either side of a conflict: each reads as its whole current span and then its whole target span.
 14. Outside the conflicts, keeping both gives just what keeping current does.
+15. An undo that keeps a few other edits is quick, and so is the report across it, however many undos and redos came before it.
 
 ## Other rules
 - Splicing includes putting a slice back in, so `paste` inserts a slice or a snapshot without copying its elements.

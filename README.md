@@ -164,13 +164,14 @@ Finding the conflicts is only tested. So it isn't proved that a replay goes thro
 - They're about calls that return. Positions, `covers`, and the limits of 2^56 elements and 2^56 pasted pieces are checked at run time, and panic. An importer under `must only panic explicitly` has to test its positions and `covers` itself after an edit, and `table_id` before it compares two snapshots whose origin the prover can't see.
 - If two tables share an id, as they do if neither was given one, a report on their snapshots can miss changes: for new tables of "abc" and "xyz", it's empty. Once one has restored the other's snapshot, its own reports still apply, but may name more than what changed, and its replays may merge wrongly. Replaying the other's snapshot has the same effect.
 - The rules about ids and reports cover today's calls, and any edit that's added as a method of the table. A new way to make a snapshot has to be added to `Step` in proved.stet.
-- They say nothing about time, or about where elements are in memory. REVIEWS.md has two cases that are slower than Calls says: a long series of undos by `replay`, and comparing in a program that's built for JavaScript.
+- They say nothing about time, or about where elements are in memory. REVIEWS.md has a case that's slower than Calls says: comparing in a program that's built for JavaScript.
 
 ## What's only tested
 - **Conflicts:** which groups are conflicts, and their exact spans and order. When there are some, it's also only tested that the other groups go through, that `:take_target` gives each conflict the target's elements, and that all that `:keep_both` pastes counts as new. tests/replay.tests has examples. tests/model.tests compares replays with the three rules on a plain list, for generated histories and for every way that three snapshots can share five elements.
 - **Stored elements aren't copied or moved.** storage.tests and tests/copying.tests count the bytes that each call allocates. Another test edits elements that can't be copied, and test/no_copy.sh checks that a program can't copy a table.
 - **Spare room is freed.** tests/spare_room.tests checks that it makes no difference to the bytes that a table holds. test/memory.stet checks a program's peak memory, for short reads into large buffers and for an insert of 170 million samples.
 - **The times under Calls.** tests/costs.tests holds the calls to a number of the test runner's steps, on tables of up to 65,536 pieces or 2,000 blocks of storage. Comparing is only quick because Stet's `==` doesn't look inside a node that both sides share, and those tests fail if it does.
+- **Undo stays quick.** tests/costs.tests undoes and redoes random histories, and counts the steps of each replay and report. test/undo_all.stet times undoing and redoing 20,000 edits, with and without others to keep.
 - **How many pieces there are:** that an edit adds two at most, and that neighbours merge.
 - **Importing.** test/import.sh adds the package to a new project, and releases the examples above, a program that makes every call on nine types of element, and one that relies on the claims.
 - **Size.** test/large.stet makes 100,000 edits and reports on a sequence of 2^36 elements, and undoes them by a replay. test/large_replay.stet allows two seconds to merge two branches of 100,000 edits each, two more to undo 10,000 keystrokes in the result, and two to keep both sides of 100,000 conflicts.

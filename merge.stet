@@ -18,8 +18,14 @@ pub data Conflict { source: Span, target: Span, current: Span }
 pub type OnConflict = refuse | keep_current | take_target | keep_both
 
 // What the current tree becomes. Unless the replay was refused, `starts` says where each conflict
-// has ended up in it.
-pub data Replayed { tree: Tree, conflicts: List<Conflict>, starts: List<Int> }
+// has ended up in it. The last two fields count each side's changes from the source.
+pub data Replayed {
+  tree: Tree,
+  conflicts: List<Conflict>,
+  starts: List<Int>,
+  target_changes: Size,
+  current_changes: Size,
+}
 
 // What one side has in a group: its span there, and those of its elements that the source lacks.
 data Part { span: Span, added: Tree }
@@ -115,7 +121,44 @@ pub fn replay(
 
   proof if in_order and conflicts.size == 0 { merge_ends(target_side, current_side, merged) }
   if on_conflict == :refuse and not conflicts.is_empty() { merged = current }
-  Replayed { tree: merged, conflicts, starts }
+  Replayed {
+    tree: merged,
+    conflicts,
+    starts,
+    target_changes: target_side.taken,
+    current_changes: current_side.taken,
+  }
+}
+
+// Whether the result is worth rebuilding on the target, given how many replays there have been
+// since the source was saved. This never changes an answer, only the time that later calls take.
+//
+// In a series of undos or redos, each target is the next source. Each change that's replayed puts
+// the target's pieces in new nodes, which every later comparison has to visit, even if they're
+// equal to the target's. Rebuilding leaves just the nodes of the current side's changes. It takes
+// about as long as the replay did, so a merge of two branches of about the same size goes without.
+pub fn Replayed.has_drifted(self, replays_since: Int) -> Bool {
+  max(replays_since, @target_changes.ceil_div(4)) > @current_changes
+}
+
+// The same sequence as `tree`, made of the nodes of `base` wherever the two have the same elements.
+pub fn rebuilt_on(base: Tree, tree: Tree) -> Tree {
+  claim ids(result) == ids(tree)
+
+  var rebuilt = base
+  report = changes.between(base, tree)
+  for index, change in report {
+    spec last = if index == 0 { no_change } else { report[index - 1] }
+
+    invariant ids(rebuilt) == ids(tree)[..last.after.end] + ids(base)[last.before.end..]
+
+    proof changes.each_change(ids(base), ids(tree), report, size_of(base), size_of(tree), index)
+    at = change.after.start
+    added = pieces.slice(tree, at, change.after.end)
+    rebuilt = pieces.splice(rebuilt, at, at + change.before.size(), added)
+  }
+
+  rebuilt
 }
 
 // Applies README.md's three rules.

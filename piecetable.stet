@@ -26,6 +26,7 @@ pub unique type PieceTable<T: Owned> {
   storage: Storage<T>,
   tree: Tree,
   last_stamp: Size,
+  replays: Size,  // How many have gone through so far.
   order: ProofOnly<List<Id>>,
 }
   claim is_within(pieces.addresses(@tree), @storage.size)
@@ -42,8 +43,8 @@ pub unique type PieceTable<T: Owned> {
 
 // The sequence as it once was, or a slice of that. It holds pieces and no elements, so copying one
 // takes constant time, and it's read through the table that made it. `stored` is how many elements
-// that table had stored by then.
-pub type Snapshot { pub readonly table_id: Int, tree: Tree, stored: Size }
+// that table had stored by then, and `replays` is how many replays it had made.
+pub type Snapshot { pub readonly table_id: Int, tree: Tree, stored: Size, replays: Size }
   claim is_within(pieces.addresses(@tree), @stored)
 
 // The package can't tell tables apart by itself, so give each one an id of its own.
@@ -55,7 +56,7 @@ pub fn PieceTable.new(take contents: List<T>, id: Int = 0) -> PieceTable<T> {
   storage = Storage.new(contents)
   tree = pieces.span(0, storage.size)
   proof identity.edit_extends_order([], [], 0, 0, pieces.ids(tree))
-  PieceTable { id, storage, tree, last_stamp: 0, order: proof_only(pieces.ids(tree)) }
+  PieceTable { id, storage, tree, last_stamp: 0, replays: 0, order: proof_only(pieces.ids(tree)) }
 }
 
 pub fn PieceTable.size(self) -> Size {
@@ -114,7 +115,7 @@ pub fn PieceTable.snapshot(self) -> Snapshot {
   claim @covers(result) and identical(@contents_of(result), @contents())
   claim result.ids() == @ids()
 
-  Snapshot { table_id: @id, tree: @tree, stored: @storage.size }
+  Snapshot { table_id: @id, tree: @tree, stored: @storage.size, replays: @replays }
 }
 
 // Saves the elements that are now at start..end, without copying them.
@@ -175,7 +176,12 @@ pub fn PieceTable.replay(
 
   choice: OnConflict = if on_conflict == :keep_both { :keep_current } else { on_conflict }
   replayed = merge.replay(source.tree, target.tree, @tree, choice, @order)
-  @tree = replayed.tree
+  if on_conflict == :refuse and not replayed.conflicts.is_empty() { return replayed.conflicts }
+
+  has_drifted = replayed.has_drifted(@replays - source.replays)
+  @tree = if has_drifted { merge.rebuilt_on(target.tree, replayed.tree) } else { replayed.tree }
+  @replays += 1
+
   if on_conflict == :keep_both { @paste_targets(target, replayed.conflicts, replayed.starts) }
   replayed.conflicts
 }

@@ -165,6 +165,17 @@ fn edit_at_random(edit table: PieceTable<u8>, edit rng: random.Rng) {
   }
 }
 
+// Makes some edits, and returns the snapshots before, between and after them.
+fn random_history(edit table: PieceTable<u8>, edit rng: random.Rng, edits: Int) -> List<Snapshot> {
+  var saved: List<Snapshot> = [table.snapshot()]
+  for _ in 0..edits {
+    edit_at_random(edit table, edit rng)
+    saved.push(table.snapshot())
+  }
+
+  saved
+}
+
 // Replays one edit on a sequence that has `kept` others, and takes the report across that.
 fn expect_quick_replay(edit table: PieceTable<u8>, source: Snapshot, target: Snapshot, kept: Int) {
   before = table.snapshot()
@@ -179,12 +190,7 @@ type Redo = forwards | from_undo
 
 test "a replay and its report take steps for the edits kept, whatever was replayed before" {
   var table = PieceTable.new(List.filled(10_000_000, u8(0))), rng = random.new(each(1, 2))
-  var saved: List<Snapshot> = [table.snapshot()]
-  for _ in 0..600 {
-    edit_at_random(edit table, edit rng)
-    saved.push(table.snapshot())
-  }
-
+  saved = random_history(edit table, edit rng, 600)
   (redo, most_kept) = (each(Redo.all), each(0, 1, 3))
   var undos = List<(Snapshot, Snapshot)>(), kept = 0
   for _ in 0..4 {
@@ -208,6 +214,15 @@ test "a replay and its report take steps for the edits kept, whatever was replay
       }
     }
   }
+}
+
+test "an undo is quick straight after one that undid many edits at once" {
+  var table = PieceTable.new(List.filled(10_000_000, u8(0))), rng = random.new(1)
+  saved = random_history(edit table, edit rng, 2000)
+  kept = each(0, 1, 3)
+  for _ in 0..kept { edit_at_random(edit table, edit rng) }
+  expect table.replay(saved[2000], saved[1000]) == []
+  expect_quick_replay(edit table, saved[1000], saved[999], kept)
 }
 
 // Two branches that each make the same kind of edit at every fourth element. Edits that touch make
