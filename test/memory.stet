@@ -31,6 +31,17 @@ fn replace_with_buffers(times: Int, count: Int) {
   check("{times} replaces by {count} bytes", table, count, under_mb: 50)
 }
 
+fn fill_sheet(count: Int) {
+  var cells = List<PieceTable<Char>>()
+  for id in 0..count {
+    var cell = PieceTable.new("twelve chars".char_list(), id)
+    cell.insert(6, ['!'])
+    cells.push(cell)
+  }
+
+  check("{count} small tables", cells[count - 1], 13, under_mb: 200)
+}
+
 fn import_audio(samples: Int) {
   var table = PieceTable<i16>.new([])
   table.insert(0, List.filled(samples, i16(1)))
@@ -41,5 +52,6 @@ fn main() {
   insert_buffers(2000, 1000)
   replace_with_buffers(2000, 5000)
   insert_buffers(200, 65_536)
+  fill_sheet(200_000)
   import_audio(170_000_000)
 }
