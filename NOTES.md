@@ -19,6 +19,7 @@
 13. Keeping both loses nothing from either side of a conflict: each reads as its whole current span and then its whole target span.
 14. Outside the conflicts, keeping both gives just what keeping current does.
 15. An undo that keeps a few other edits is quick, and so is the report across it, however many undos and redos came before it.
+16. A table has room for at most four times the elements that it has stored, or for 16 if that's more. That leaves out the spare room of the starting contents, and of an insert of over 65,536 elements.
 
 ## Other rules
 - Splicing includes putting a slice back in, so `paste` inserts a slice or a snapshot without copying its elements.

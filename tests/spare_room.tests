@@ -45,3 +45,37 @@ test "nor does it at the lengths where storage changes what it does" {
   call = each(Call.all)
   expect_no_spare_room(counts.map(count => Edit { call, count, spare: 5000 }))
 }
+
+// One of these is larger than all that a table below needs for its pieces and its list of blocks.
+const element_bytes = 1 << 14
+
+type Element = [u8; element_bytes]
+
+fn elements(count: Int) -> List<Element> { List.filled(count, [0; element_bytes]) }
+
+fn expect_room_in_proportion(starting: Int, inserts: [Int]) {
+  tasks.isolated(limits: tasks.Limits { memory: 1 << 30 }, () => {
+    before = memory_left()
+    var table = PieceTable.new(elements(starting))
+    expect (before - memory_left()) / element_bytes <= max(4 * table.size(), 16)
+    for count in inserts {
+      table.insert(table.size(), elements(count))
+      expect table.size() <= (before - memory_left()) / element_bytes <= max(4 * table.size(), 16)
+    }
+  })
+}
+
+type Few = Int where 0 <= it <= 40
+
+test "a table has room for at most four times its elements, or 16" (
+  starting: Few,
+  inserts: List<Few>,
+) {
+  expect_room_in_proportion(starting, inserts.map(count => Int(count)))
+}
+
+test "that holds while typing, and when each insert outgrows the room that's left" {
+  expect_room_in_proportion(each(0, 1, 12, 300), List.filled(1100, 1))
+  expect_room_in_proportion(0, [1, 1, 2, 3, 5, 8, 13, 21, 34, 55, 89, 144, 233, 377, 610])
+  expect_room_in_proportion(0, [1, 1, 2, 1, 5, 1, 11, 1, 23, 1, 47, 1, 95, 1, 191, 1])
+}
