@@ -28,4 +28,3 @@
 - A slice can be compared with any snapshot or slice of the same table. Its spans count from its own start.
 - A table can't be copied, since that would copy its elements. Snapshots can.
 - `insert` and `replace` keep none of the spare room of a list of 65,536 elements or fewer. Its elements may move once, before they count as stored. A longer list is kept as it is, and so is the one that's given to `new`.
-- Storage sets room aside for short inserts, 1,024 elements at a time. So `new` grows a shorter list to that, before its elements count as stored.

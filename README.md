@@ -122,7 +122,7 @@ The times leave out two things that earlier calls pay for: freeing the pieces th
 - **Give each table an id of its own.** `paste`, `restore`, `replay`, `get_in`, `runs_of` and `list_of` panic on a snapshot or a slice whose id isn't the table's, even an empty one, and `covers` is false for it. `changes_to` panics on two whose ids differ.
 - **Two tables with the same id can't be told apart,** and that includes two that were given none. With the other's snapshot, each either panics or reads the wrong elements, and a report on a snapshot of each means nothing.
 - **Deleted elements keep occupying storage** until the table is dropped. To reclaim it, start a new table from `list()`, and drop the old table's snapshots. The new table needs a new id, or it may accept them and read the wrong elements.
-- **Storage can hold more memory than its elements need.** Two kinds of list keep their spare room, so that they needn't be copied: the one that you give `new`, and one of over 65,536 elements that you give `insert` or `replace`. Call `shrink_to_fit` on those first if they were once much longer. Any other list's elements are moved once on their way in, and its spare room is freed. A table that has stored anything has room for 1,024 elements at least.
+- **Storage can hold more memory than its elements need.** Two kinds of list keep their spare room, so that they needn't be copied: the one that you give `new`, and one of over 65,536 elements that you give `insert` or `replace`. Call `shrink_to_fit` on those first if they were once much longer. Any other list's elements are moved once on their way in, and its spare room is freed. Apart from those two kinds of list, a table has room for at most four times the elements that it has stored, or for 16 if that's more.
 
 The pieces are in a balanced tree whose nodes are shared between snapshots. Neighbours merge when they're next to each other in storage, so a run of typing is one piece. What one `paste` adds never merges with what's beside it. With half a million pieces, bench/main.stet measured 1 to 3 µs for an edit, whether the sequence had a million elements or a billion, and 6 µs to compare across a one-element delete. Build it with `stet build bench/main.stet -o tmp/bench`.
 
@@ -170,6 +170,7 @@ Finding the conflicts is only tested. So it isn't proved that a replay goes thro
 - **Conflicts:** which groups are conflicts, and their exact spans and order. When there are some, it's also only tested that the other groups go through, that `:take_target` gives each conflict the target's elements, and that all that `:keep_both` pastes counts as new. tests/replay.tests has examples. tests/model.tests compares replays with the three rules on a plain list, for generated histories and for every way that three snapshots can share five elements.
 - **Stored elements aren't copied or moved.** storage.tests and tests/copying.tests count the bytes that each call allocates. Another test edits elements that can't be copied, and test/no_copy.sh checks that a program can't copy a table.
 - **Spare room is freed.** tests/spare_room.tests checks that it makes no difference to the bytes that a table holds. test/memory.stet checks a program's peak memory, for short reads into large buffers and for an insert of 170 million samples.
+- **Small tables stay small.** tests/spare_room.tests checks a table's room after each of a series of inserts. test/memory.stet allows 200 MB for 200,000 tables of 13 characters, and test/wasm_memory.sh keeps 22 tables of one large element each in WebAssembly.
 - **The times under Calls.** tests/costs.tests holds the calls to a number of the test runner's steps, on tables of up to 65,536 pieces or 2,000 blocks of storage. Comparing is only quick because Stet's `==` doesn't look inside a node that both sides share, and those tests fail if it does.
 - **Undo stays quick.** tests/costs.tests undoes and redoes random histories, and counts the steps of each replay and report. test/undo_all.stet times undoing and redoing 20,000 edits, with and without others to keep.
 - **How many pieces there are:** that an edit adds two at most, and that neighbours merge.

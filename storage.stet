@@ -3,7 +3,7 @@
 // One growing list would copy all its elements each time that it ran out of room. So they're kept
 // in blocks, and a block never grows past the room that it started with.
 
-// The room in a block that collects short appends. A list this long becomes a block of its own.
+// The most room in a block that collects short appends. A list this long gets a block of its own.
 const block_room = 1024
 
 // A list's spare room can only be freed by moving its elements, which needs their memory twice for
@@ -52,14 +52,20 @@ pub fn Storage.new(take contents: List<T>) -> Storage<T> {
 pub fn Storage.append(edit self, take elements: List<T>) {
   claim identical(@all(), old @all() + old elements)
 
-  @store(if @room < elements.size <= longest_moved { fitted(elements) } else { elements })
+  @store(if @room < elements.size <= longest_moved { @fitted(elements) } else { elements })
 }
+
+// The room to leave after the first `count` elements of a new block. It's no more than has been
+// stored so far, so blocks start small and double. An earlier block's room is only left unused for
+// a list that's too long for it, so all the blocks have room for three times their elements at
+// most.
+fn room_after(count: Size, stored: Size) -> Size { min(max(block_room - count, 0), stored) }
 
 // Moves the elements to a list with just the room that their block needs. `shrink_to_fit` would
 // move a short list twice, since its block then has to grow.
-fn fitted<T: Owned>(take elements: List<T>) -> List<T> {
+fn Storage.fitted(self, take elements: List<T>) -> List<T> {
   var block = List<T>()
-  block.reserve_exact(max(elements.size, block_room))
+  block.reserve_exact(elements.size + room_after(elements.size, @size))
   block.append(elements)
   block
 }
@@ -76,7 +82,7 @@ fn Storage.store(edit self, take elements: List<T>) {
     @blocks[@blocks.size - 1].elements.append(elements)
     @room -= count
   } else {
-    @room = max(block_room - count, 0)
+    @room = room_after(count, @size)
     elements.reserve_exact(@room)
     @blocks.push(Block { start: @size, elements })
   }

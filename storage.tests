@@ -34,11 +34,14 @@ test "a run stops at the end of its range or of its block" {
   expect storage.first_run(2003, 2007) == [2003, 2004, 2005, 2006]
 }
 
+// A new block has room for all that's stored by then, up to 1,024, and always for its own list.
+fn expected_room(storage_size: Int, count: Int) -> Int { max(count, min(storage_size, 1024)) }
+
 test "a block never outgrows the room that it started with" (lengths: List<Length>) {
   var storage = Storage<u8>.new([]), limits = List<Int>()
   for length in lengths {
     storage.append(List.filled(length.count, u8(0)))
-    if storage.blocks.size > limits.size { limits.push(max(length.count, block_room)) }
+    if storage.blocks.size > limits.size { limits.push(expected_room(storage.size, length.count)) }
     for index, block in storage.blocks { expect block.elements.size <= limits[index] }
   }
 }
@@ -52,7 +55,7 @@ fn append_in_place(edit storage: Storage<Int>, count: Int) {
   blocks = storage.blocks.size
   allocated = sim.bytes_allocated(() => storage.append(elements.take()))
   is_moved = storage.blocks.size > blocks and count <= 65_536
-  expect allocated == if is_moved { 8 * max(count, block_room) } else { 0 }
+  expect allocated == if is_moved { 8 * expected_room(storage.size, count) } else { 0 }
 }
 
 test "no append moves a block" (lengths: List<Length>) {
@@ -71,6 +74,7 @@ test "a list of up to 65,536 elements is moved once, and a longer one isn't" {
   append_in_place(edit storage, each(65_535, 65_536, 65_537))
 }
 
-test "short appends share a block" {
-  expect stored(List.filled(3 * block_room, 1)).blocks.size == 3
+test "short appends share blocks, which double until they hold 1,024 elements" {
+  expect stored(List.filled(3 * block_room, 1)).blocks.map(block => block.elements.size)
+    == [1, 2, 4, 8, 16, 32, 64, 128, 256, 512, 1024, 1024, 1]
 }

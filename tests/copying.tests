@@ -32,7 +32,10 @@ test "typing leaves the earlier elements where they are" {
   var table = PieceTable.new(elements(1))
   for at in 1..1024 {
     var typed = elements(1)
-    expect_no_copy(() => table.insert(at, typed.take()))
+
+    // The only memory for elements is a new block, each time that the table has doubled.
+    new_room = if (at & (at + 1)) == 0 { at + 1 } else { 0 }
+    expect sim.bytes_allocated(() => table.insert(at, typed.take())) / element_bytes == new_room
   }
 
   expect table.size() == 1024
