@@ -1,8 +1,5 @@
 # Notes
 
-## Open question
-- When a replay keeps both, are the elements of a conflict's target span the same ones as in the target? The ticket only says how they read. They can't always be, by rule 7: both spans may hold the same element, and merging two branches each way round puts their elements in opposite orders. So they're always new ones, as if pasted, even if the current span is empty. A report from the target names them, and the same replay conflicts again.
-
 ## Rules that must always hold
 1. Any series of edits reads back the same as those edits made to a plain array.
 2. A snapshot or a slice reads the same after any later edits and replays.
@@ -24,7 +21,7 @@
 ## Other rules
 - Splicing includes putting a slice back in, so `paste` inserts a slice or a snapshot without copying its elements.
 - A report's changes are never empty and never touch, so a delete and an insert at the same place are one change.
-- Elements that `restore` or `replay` brings back are the same ones as before, so an edit that was undone isn't a change. Nor are elements that were inserted and deleted between the two snapshots. The exception is a conflict's target span when both are kept, whose elements are new ones.
+- Elements that `restore` or `replay` brings back are the same ones as before, so an edit that was undone isn't a change. Nor are elements that were inserted and deleted between the two snapshots. The exception is a conflict's target span when both are kept, whose elements are always new ones, as if pasted, even if the current span is empty.
 - A slice can be compared with any snapshot or slice of the same table. Its spans count from its own start.
 - A table can't be copied, since that would copy its elements. Snapshots can.
 - `insert` and `replace` keep none of the spare room of a list of 65,536 elements or fewer. Its elements may move once, before they count as stored. A longer list is kept as it is, and so is the one that's given to `new`.

@@ -92,6 +92,8 @@ The call returns every `Conflict` in order, each with its whole group's span in 
 
 Elements that a replay brings in are the same ones as in the target, so an edit that was undone isn't a change. The exception is a conflict's target span under `:keep_both`, which comes in as if you'd pasted it. So a report from the target names that span, and keeping both a second time adds it again.
 
+**After keeping both, the branch's later deletes in that span are dropped with no conflict, and its other edits there conflict.** That's because the branch still has the old elements, and the merge has new ones. If you merge "eggs,milk," into "eggs,tea,", and the branch then deletes "milk,", replaying that leaves "eggs,tea,milk,". So bring the branch up to the merge before you edit it further: with the branch restored, call `replay(branch, merged)`. Then replay its later edits with `merged` as the source.
+
 ## Calls
 Positions count from 0, and a range leaves out its end. As with a List, an edit or a slice that's out of range panics. Below, p is the number of pieces, and an insert or a delete adds two at most.
 

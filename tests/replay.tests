@@ -288,3 +288,35 @@ test "an element that's in both spans is kept twice, and the second is a new one
   expect text_of(table) == "XZXY"
   expect table.slice(0, 1).changes_to(table.slice(2, 3)) == [change((0, 1), (0, 1))]
 }
+
+test "after keeping both, a branch's delete only goes through if it has caught up with the merge" {
+  var table = document("eggs,")
+  a = table.snapshot()
+  write(edit table, 5, 5, "milk,")
+  b = table.snapshot()
+  table.restore(a)
+  write(edit table, 5, 5, "tea,")
+  expect table.replay(a, b, :keep_both) == [conflict((5, 5), (5, 10), (5, 9))]
+  expect text_of(table) == "eggs,tea,milk,"
+  m = table.snapshot()
+
+  table.restore(b)
+  table.delete(5, 10)
+  c = table.snapshot()
+  table.restore(m)
+  expect table.replay(b, c) == [] and text_of(table) == "eggs,tea,milk,"
+
+  table.restore(b)
+  write(edit table, 6, 9, "ead")
+  reworded = table.snapshot()
+  table.restore(m)
+  expect table.replay(b, reworded) == [conflict((5, 10), (5, 10), (5, 14))]
+
+  table.restore(b)
+  expect table.replay(b, m) == [] and text_of(table) == "eggs,tea,milk,"
+  table.delete(9, 14)
+  d = table.snapshot()
+  table.restore(m)
+  write(edit table, 0, 0, "ham,")
+  expect table.replay(m, d) == [] and text_of(table) == "ham,eggs,tea,"
+}
