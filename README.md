@@ -35,7 +35,9 @@ fn main() {
 demo/main.stet shows undo and redrawing in a text editor, and splicing in an audio editor.
 
 ## Undoing and merging
-`replay(source, target)` makes the changes from one snapshot to another in the current sequence, and keeps the work done since. To undo an edit, replay from after it to before it. To redo it, or to merge a branch, replay forwards. Any two of the table's snapshots or slices will do.
+`replay(source, target)` makes the changes from one snapshot to another in the current sequence, and keeps the work done since. To undo an edit, replay from after it to before it. To merge a branch, replay forwards. Any two of the table's snapshots or slices will do.
+
+**To redo an edit, replay from after the undo to before it,** so take a snapshot on each side of the undo. Replaying the edit forwards conflicts if something else has been inserted at the same place. If you type "ab" and then "cd", and undo "ab", no choice for that conflict gives "abcd" back.
 
 ```stet
 import local/piecetable { PieceTable, Snapshot, Span }

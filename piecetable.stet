@@ -138,8 +138,11 @@ pub fn PieceTable.restore(edit self, snapshot: Snapshot) {
 }
 
 // Makes the changes from `source` to `target` in the sequence, and keeps the others that it has had
-// since `source`. To undo an edit, replay from after it to before it. To redo it, or to merge a
-// branch, replay forwards. Nothing is stored or copied.
+// since `source`. To undo an edit, replay from after it to before it. To merge a branch, replay
+// forwards. Nothing is stored or copied.
+//
+// To redo an edit, replay from after the undo to before it. Replaying the edit forwards conflicts
+// if something else has been inserted at the same place.
 //
 // Returns the conflicts in order, which are the same whatever `on_conflict` is. By default, nothing
 // changes if there are any. README.md has the rules.

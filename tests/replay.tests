@@ -320,3 +320,18 @@ test "after keeping both, a branch's delete only goes through if it has caught u
   write(edit table, 0, 0, "ham,")
   expect table.replay(m, d) == [] and text_of(table) == "ham,eggs,tea,"
 }
+
+test "an undo is redone by replaying from after it to before it, even where forwards conflicts" {
+  var table = document("")
+  a = table.snapshot()
+  write(edit table, 0, 0, "ab")
+  b = table.snapshot()
+  write(edit table, 2, 2, "cd")
+  c = table.snapshot()
+  expect table.replay(b, a) == [] and text_of(table) == "cd"
+  d = table.snapshot()
+
+  expect table.replay(a, b) == [conflict((0, 0), (0, 2), (0, 2))] and text_of(table) == "cd"
+  write(edit table, 2, 2, "!")
+  expect table.replay(d, c) == [] and text_of(table) == "abcd!"
+}
