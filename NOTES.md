@@ -1,5 +1,9 @@
 # Notes
 
+## Open questions
+- May a report on two tables that share an id stop applying? Reports and replays are left slow in JavaScript and Go, whose `==` reads all of a shared node. Numbering the nodes would make them quick, but two tables with one id would give different nodes the same number (rule 9), so it would be a guess.
+- Does rule 15 count edits that were made after the one being undone, and then cancelled out of turn? It's taken not to. They leave the same pieces in new nodes, just as an insert that's deleted again does, so the first few undos that reach back past them take time for each.
+
 ## Rules that must always hold
 1. Any series of edits reads back the same as those edits made to a plain array.
 2. A snapshot or a slice reads the same after any later edits and replays.
@@ -15,7 +19,7 @@
 12. A replay stores and copies no element. It costs about as much as comparing the three sequences, plus an edit for each group.
 13. Keeping both loses nothing from either side of a conflict: each reads as its whole current span and then its whole target span.
 14. Outside the conflicts, keeping both gives just what keeping current does.
-15. An undo that keeps a few other edits is quick, and so is the report across it, however many undos and redos came before it.
+15. An undo that keeps a few other edits is quick, and so is the report across it, however many undos and redos came before it. That leaves out builds for JavaScript and Go.
 16. A table has room for at most four times the elements that it has stored, or for 16 if that's more. That leaves out the spare room of the starting contents, and of an insert of over 65,536 elements.
 
 ## Other rules

@@ -121,6 +121,10 @@ Positions count from 0, and a range leaves out its end. As with a List, an edit 
 
 To apply a report to a copy of the first snapshot, take each change in turn, and replace the `before.size()` elements at `after.start` with the second's elements at `after`. Content that was deleted and then inserted or pasted again counts as a change.
 
+**The times for `changes_to` and `replay` don't hold in builds for JavaScript or Go,** which are `--js`, `--lib js` and `--lib go`. There each call takes time for all the pieces, so after 200,000 edits, undoing a keystroke takes tens of milliseconds. The answers are the same. Those builds can't tell that two snapshots share a node without reading all that's under it, and reports never guess. Use `--wasm` or `--lib wasm` in place of JavaScript, and from Go, call a `--lib c` build through cgo.
+
+In the other builds, a series of undos or redos that keeps a few other edits stays quick however long it is, and so does the report across each. A replay can also take time for edits that were made and cancelled since its source, such as an insert that was deleted again, or undone out of turn. Edits that were undone latest first cost it nothing.
+
 The times leave out two things that earlier calls pay for: freeing the pieces that nothing refers to any more, and now and then doubling the list of storage's blocks, which moves no element.
 
 - **Give each table an id of its own.** `paste`, `restore`, `replay`, `get_in`, `runs_of` and `list_of` panic on a snapshot or a slice whose id isn't the table's, even an empty one, and `covers` is false for it. `changes_to` panics on two whose ids differ.
@@ -168,14 +172,14 @@ Finding the conflicts is only tested. So it isn't proved that a replay goes thro
 - They're about calls that return. Positions, `covers`, and the limits of 2^56 elements and 2^56 pasted pieces are checked at run time, and panic. An importer under `must only panic explicitly` has to test its positions and `covers` itself after an edit, and `table_id` before it compares two snapshots whose origin the prover can't see.
 - If two tables share an id, as they do if neither was given one, a report on their snapshots can miss changes: for new tables of "abc" and "xyz", it's empty. Once one has restored the other's snapshot, its own reports still apply, but may name more than what changed, and its replays may merge wrongly. Replaying the other's snapshot has the same effect.
 - The rules about ids and reports cover today's calls, and any edit that's added as a method of the table. A new way to make a snapshot has to be added to `Step` in proved.stet.
-- They say nothing about time, or about where elements are in memory. REVIEWS.md has a case that's slower than Calls says: comparing in a program that's built for JavaScript.
+- They say nothing about time, or about where elements are in memory.
 
 ## What's only tested
 - **Conflicts:** which groups are conflicts, and their exact spans and order. When there are some, it's also only tested that the other groups go through, that `:take_target` gives each conflict the target's elements, and that all that `:keep_both` pastes counts as new. tests/replay.tests has examples. tests/model.tests compares replays with the three rules on a plain list, for generated histories and for every way that three snapshots can share five elements.
 - **Stored elements aren't copied or moved.** storage.tests and tests/copying.tests count the bytes that each call allocates. Another test edits elements that can't be copied, and test/no_copy.sh checks that a program can't copy a table.
 - **Spare room is freed.** tests/spare_room.tests checks that it makes no difference to the bytes that a table holds. test/memory.stet checks a program's peak memory, for short reads into large buffers and for an insert of 170 million samples.
 - **Small tables stay small.** tests/spare_room.tests checks a table's room after each of a series of inserts. test/memory.stet allows 200 MB for 200,000 tables of 13 characters, and test/wasm_memory.sh keeps 22 tables of one large element each in WebAssembly.
-- **The times under Calls.** tests/costs.tests holds the calls to a number of the test runner's steps, on tables of up to 65,536 pieces or 2,000 blocks of storage. Comparing is only quick because Stet's `==` doesn't look inside a node that both sides share, and those tests fail if it does.
+- **The times under Calls.** tests/costs.tests holds the calls to a number of the test runner's steps, on tables of up to 65,536 pieces or 2,000 blocks of storage. Comparing is only quick because Stet's `==` doesn't look inside a node that both sides share, and those tests fail if it does. It does in JavaScript and Go, where they don't run.
 - **Undo stays quick.** tests/costs.tests undoes and redoes random histories, and counts the steps of each replay and report. test/undo_all.stet times undoing and redoing 20,000 edits, with and without others to keep.
 - **How many pieces there are:** that an edit adds two at most, and that neighbours merge.
 - **Importing.** test/import.sh adds the package to a new project, and releases the examples above, a program that makes every call on nine types of element, and one that relies on the claims.

@@ -108,7 +108,7 @@ fn match_subtrees(edit before: Side, edit after: Side, height: Int) -> List<Kept
       }
     }
 
-    // `==` doesn't look inside a Frozen that both sides share.
+    // `==` doesn't look inside a Frozen that both sides share, except in JavaScript and Go.
     if unmatched.get(subtree.node.piece) is some(twin) and twin.node == subtree.node {
       kept.push(Kept { before: subtree.position, after: twin.position, size: subtree.node.size })
       _ = unmatched.swap_remove(subtree.node.piece)

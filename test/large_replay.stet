@@ -1,5 +1,5 @@
 // Times a merge of two branches of 100,000 edits each, and then undoing keystrokes in the result.
-// Also times keeping both sides of 100,000 conflicts.
+// Also times undoing them after 200,000 plain inserts, and keeping both sides of 100,000 conflicts.
 import piecetable { PieceTable }
 
 const length = 10_000_000
@@ -35,6 +35,16 @@ fn merge_and_undo() {
   check(table.size() == 10_200_000, "the size after merging")
   check(original.changes_to(table.snapshot()).size == 200_000, "the report after merging")
 
+  undo_keystrokes(edit table)
+}
+
+fn type_and_undo() {
+  var table = PieceTable.new(List.filled(length, u8(0)))
+  for i in reverse 0..length / 50 { table.insert(50 * i, [1]) }
+  undo_keystrokes(edit table)
+}
+
+fn undo_keystrokes(edit table: PieceTable<u8>) {
   check_time(
     "undoing 10,000 keystrokes",
     () => for _ in 0..10_000 {
@@ -70,5 +80,6 @@ fn keep_both() {
 
 fn main() {
   merge_and_undo()
+  type_and_undo()
   keep_both()
 }

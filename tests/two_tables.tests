@@ -115,3 +115,31 @@ test "a call panics just when the ids differ" (
     expect_panic(() => use.make(table_of("abcdef", other_id), snapshot))
   }
 }
+
+// Makes the same inserts whatever `moved` is, apart from that one's position.
+fn edited_table(moved: Int) -> PieceTable<Int> {
+  var table = PieceTable.new(List.filled_by(300, i => i))
+  for i in reverse 0..30 {
+    table.insert(10 * i + if i == moved { 6 } else { 5 }, [-1])
+  }
+
+  table
+}
+
+// The two trees have the same shape, and were built in the same steps. So this fails if comparing
+// takes nodes to be the same from their sizes, or from numbers that each table gives out.
+test "a report still applies after a table restores a snapshot of another with the same id" {
+  var table = edited_table(0)
+  first = table.snapshot()
+  table.restore(edited_table(each(1..30)).snapshot())
+
+  var patched = table.list_of(first)
+  wanted = table.list()
+  expect patched != wanted
+  for change in first.changes_to(table.snapshot()) {
+    at = change.after.start
+    patched.replace_range(at, at + change.before.size(), wanted[at..change.after.end])
+  }
+
+  expect patched == wanted
+}
