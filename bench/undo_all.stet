@@ -1,5 +1,6 @@
 // Times undoing 20,000 scattered inserts one at a time, and replaying them one at a time.
 import piecetable { Change, PieceTable, Snapshot, Span }
+import unix { Process }
 
 const length = 1_000_000
 const edit_count = 20_000
@@ -8,10 +9,16 @@ fn check(is_right: Bool, what: Str) {
   if not is_right { panic("wrong: {what}") }
 }
 
+// Scripts run side by side, so this leaves out the time spent waiting for a core.
+fn cpu_time() -> Duration {
+  :ok(user, system, _) = Process.resource_usage() else panic("the system reports CPU time")
+  Duration.from_ms((user + system) / 1000)
+}
+
 fn check_time(what: Str, limit: Duration, work: fn()) {
-  start = Clock.monotonic()
+  start = cpu_time()
   work()
-  taken = Clock.monotonic() - start
+  taken = cpu_time() - start
   Console.print("{what} took {taken}")
   if taken >= limit { panic("{what} should take under {limit}") }
 }
