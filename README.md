@@ -121,7 +121,7 @@ Positions count from 0, and a range leaves out its end. As with a List, an edit 
 
 To apply a report to a copy of the first snapshot, take each change in turn, and replace the `before.size()` elements at `after.start` with the second's elements at `after`. Content that was deleted and then inserted or pasted again counts as a change.
 
-**The times for `changes_to` and `replay` don't hold in builds for JavaScript or Go,** which are `--js`, `--lib js` and `--lib go`. There each call takes time for all the pieces, so after 200,000 edits, undoing a keystroke takes tens of milliseconds. The answers are the same. Those builds can't tell that two snapshots share a node without reading all that's under it, and reports never guess. Use `--wasm` or `--lib wasm` in place of JavaScript, and from Go, call a `--lib c` build through cgo.
+**The times for `changes_to` and `replay` don't hold in builds for JavaScript or Go,** which are `--js`, `--lib js` and `--lib go`. There each call takes time for all the pieces, so after 200,000 edits, undoing a keystroke takes 20 to 130 ms. The answers are the same. Those builds can't tell that two snapshots share a node without reading all that's under it, and reports never guess. Use `--wasm` or `--lib wasm` in place of JavaScript, and from Go, call a `--lib c` build through cgo.
 
 In the other builds, a series of undos or redos that keeps a few other edits stays quick however long it is, and so does the report across each. A replay can also take time for edits that were made and cancelled since its source, such as an insert that was deleted again, or undone out of turn. Edits that were undone latest first cost it nothing.
 
