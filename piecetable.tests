@@ -1,9 +1,4 @@
-import sim
-import tasks
-
-fn table_of(text: Str, id: Int = 0) -> PieceTable<u8> { PieceTable.new(copy text.bytes, id) }
-
-fn text_of(table: PieceTable<u8>) -> Text { table.list().utf8_lossy() }
+import ./tests/helpers { change, expect_panic, table_of, text_of }
 
 test "edits read back" {
   var table = table_of("the quick fox")
@@ -103,13 +98,6 @@ test "a snapshot from a table that has stored more isn't covered" {
   expect short.covers(short.snapshot()) and not short.covers(table_of("abc").snapshot())
 }
 
-fn change(before: (Size, Size), after: (Size, Size)) -> Change {
-  Change {
-    before: Span { start: before.0, end: before.1 },
-    after: Span { start: after.0, end: after.1 },
-  }
-}
-
 test "a report gives each changed span's place in both snapshots" {
   var table = table_of("the quick fox")
   first = table.snapshot()
@@ -206,7 +194,6 @@ fn commit(misuse: Misuse) {
 }
 
 test "a caller's mistake panics" {
-  sim.allow_panics(1)
   misuse = each(Misuse.all)
-  expect tasks.isolated(() => commit(misuse)) fails tasks.StopReport { reason: :panic, .. }
+  expect_panic(() => commit(misuse))
 }

@@ -2,12 +2,7 @@
 // than all that a call needs for its pieces, so a single copy would show.
 import piecetable { PieceTable }
 import sim
-
-const element_bytes = 1 << 14
-
-type Element = [u8; element_bytes]
-
-fn elements(count: Int) -> List<Element> { List.filled(count, [0; element_bytes]) }
+import ./helpers { Element, element_bytes, elements }
 
 fn expect_no_copy(work: fn()) { expect sim.bytes_allocated(work) < element_bytes }
 

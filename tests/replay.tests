@@ -1,28 +1,9 @@
 // Examples of undoing, redoing and merging by a replay.
-import piecetable { Change, Conflict, OnConflict, PieceTable, Snapshot, Span }
-
-type Document = PieceTable<u8>
-
-fn document(text: Str) -> Document { PieceTable.new(copy text.bytes, id: 1) }
-
-fn text_of(table: Document) -> Text { table.list().utf8_lossy() }
-
-fn write(edit table: Document, start: Int, end: Int, text: Str) {
-  table.replace(start, end, copy text.bytes)
-}
-
-fn span(range: (Size, Size)) -> Span { Span { start: range.0, end: range.1 } }
-
-fn change(before: (Size, Size), after: (Size, Size)) -> Change {
-  Change { before: span(before), after: span(after) }
-}
-
-fn conflict(source: (Size, Size), target: (Size, Size), current: (Size, Size)) -> Conflict {
-  Conflict { source: span(source), target: span(target), current: span(current) }
-}
+import piecetable { Conflict, OnConflict }
+import ./helpers { change, conflict, table_of, text_of, write }
 
 test "an early edit is undone and redone, and the later ones stay" {
-  var table = document("the quick fox")
+  var table = table_of("the quick fox")
   a = table.snapshot()
   write(edit table, 4, 9, "sly")
   b = table.snapshot()
@@ -42,7 +23,7 @@ test "an early edit is undone and redone, and the later ones stay" {
 }
 
 test "an edit can't be undone until a later one inside it is" {
-  var table = document("ab")
+  var table = table_of("ab")
   a = table.snapshot()
   write(edit table, 1, 1, "XYZ")
   b = table.snapshot()
@@ -59,7 +40,7 @@ test "an edit can't be undone until a later one inside it is" {
 }
 
 test "a side stands if it has done all that the other did" {
-  var table = document("")
+  var table = table_of("")
   a = table.snapshot()
   write(edit table, 0, 0, "hello")
   b = table.snapshot()
@@ -77,7 +58,7 @@ test "a side stands if it has done all that the other did" {
 
 // Replays one edit of "abcdef" on a branch that has deleted "bcd".
 fn replay_on_delete(start: Int, end: Int, text: Str) -> (Text, List<Conflict>) {
-  var table = document("abcdef")
+  var table = table_of("abcdef")
   a = table.snapshot()
   write(edit table, start, end, text)
   edited = table.snapshot()
@@ -95,7 +76,7 @@ test "a delete merges with any edit but one that adds elements inside it" {
 }
 
 test "a replay to a slice removes what's outside it" {
-  var table = document("abcdef")
+  var table = table_of("abcdef")
   a = table.snapshot()
   write(edit table, 2, 2, "X")
   expect table.replay(a, a.slice(1, 4)) == []
@@ -103,7 +84,7 @@ test "a replay to a slice removes what's outside it" {
 }
 
 test "each choice gets the same conflicts, and decides what becomes of them" {
-  var table = document("abcdefgh")
+  var table = table_of("abcdefgh")
   a = table.snapshot()
   write(edit table, 7, 8, "Z")
   write(edit table, 2, 4, "XXX")
@@ -123,7 +104,7 @@ test "each choice gets the same conflicts, and decides what becomes of them" {
 }
 
 test "two inserts at one place conflict, even if their values are the same" {
-  var table = document("abcdef")
+  var table = table_of("abcdef")
   a = table.snapshot()
   write(edit table, 3, 3, "X")
   b = table.snapshot()
@@ -136,7 +117,7 @@ test "two inserts at one place conflict, even if their values are the same" {
 }
 
 test "changes that touch through others are one conflict" {
-  var table = document("abcdef")
+  var table = table_of("abcdef")
   a = table.snapshot()
   table.delete(3, 4)
   write(edit table, 1, 2, "X")
@@ -155,7 +136,7 @@ test "changes that touch through others are one conflict" {
 }
 
 test "by default, one conflict holds back the other changes too" {
-  var table = document("abc")
+  var table = table_of("abc")
   a = table.snapshot()
   write(edit table, 3, 3, "Z")
   write(edit table, 0, 0, "X")
@@ -168,7 +149,7 @@ test "by default, one conflict holds back the other changes too" {
 }
 
 test "keeping both puts the target's span after the current one" {
-  var table = document("eggs,")
+  var table = table_of("eggs,")
   a = table.snapshot()
   write(edit table, 5, 5, "milk,")
   b = table.snapshot()
@@ -183,7 +164,7 @@ test "keeping both puts the target's span after the current one" {
 }
 
 test "keeping both returns the spans from before the call, and isn't the default" {
-  var table = document("the quick fox")
+  var table = table_of("the quick fox")
   a = table.snapshot()
   write(edit table, 4, 9, "sly")
   write(edit table, 11, 11, " naps")
@@ -207,7 +188,7 @@ test "keeping both returns the spans from before the call, and isn't the default
 }
 
 test "a delete is undone beside what was typed in its place" {
-  var table = document("one two three")
+  var table = table_of("one two three")
   a = table.snapshot()
   table.delete(4, 8)
   b = table.snapshot()
@@ -218,7 +199,7 @@ test "a delete is undone beside what was typed in its place" {
 }
 
 test "both spans are kept even if they read the same, and the groups between go through" {
-  var table = document("abcdef")
+  var table = table_of("abcdef")
   a = table.snapshot()
   write(edit table, 6, 6, "YY")
   table.delete(2, 4)
@@ -234,7 +215,7 @@ test "both spans are kept even if they read the same, and the groups between go 
 }
 
 test "either of the spans that are kept may be empty" {
-  var table = document("abcdef")
+  var table = table_of("abcdef")
   a = table.snapshot()
   write(edit table, 2, 2, "X")
   b = table.snapshot()
@@ -250,7 +231,7 @@ test "either of the spans that are kept may be empty" {
 }
 
 test "with no conflicts, keeping both brings back the same elements" {
-  var table = document("the quick fox")
+  var table = table_of("the quick fox")
   a = table.snapshot()
   write(edit table, 4, 9, "sly")
   b = table.snapshot()
@@ -262,7 +243,7 @@ test "with no conflicts, keeping both brings back the same elements" {
 }
 
 test "two branches that are merged each way round can be compared" {
-  var table = document("")
+  var table = table_of("")
   a = table.snapshot()
   write(edit table, 0, 0, "milk,")
   b = table.snapshot()
@@ -278,7 +259,7 @@ test "two branches that are merged each way round can be compared" {
 }
 
 test "an element that's in both spans is kept twice, and the second is a new one" {
-  var table = document("")
+  var table = table_of("")
   a = table.snapshot()
   write(edit table, 0, 0, "XY")
   b = table.snapshot()
@@ -290,7 +271,7 @@ test "an element that's in both spans is kept twice, and the second is a new one
 }
 
 test "after keeping both, a branch's delete only goes through if it has caught up with the merge" {
-  var table = document("eggs,")
+  var table = table_of("eggs,")
   a = table.snapshot()
   write(edit table, 5, 5, "milk,")
   b = table.snapshot()
@@ -322,7 +303,7 @@ test "after keeping both, a branch's delete only goes through if it has caught u
 }
 
 test "an undo is redone by replaying from after it to before it, even where forwards conflicts" {
-  var table = document("")
+  var table = table_of("")
   a = table.snapshot()
   write(edit table, 0, 0, "ab")
   b = table.snapshot()

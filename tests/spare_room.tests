@@ -2,6 +2,7 @@
 import piecetable { PieceTable }
 import runtime
 import tasks
+import ./helpers { element_bytes, elements }
 
 type Count = Int where 0 <= it <= 65_536
 type Spare = Int where 0 <= it <= 100_000
@@ -45,13 +46,6 @@ test "nor does it at the lengths where storage changes what it does" {
   call = each(Call.all)
   expect_no_spare_room(counts.map(count => Edit { call, count, spare: 5000 }))
 }
-
-// One of these is larger than all that a table below needs for its pieces and its list of blocks.
-const element_bytes = 1 << 14
-
-type Element = [u8; element_bytes]
-
-fn elements(count: Int) -> List<Element> { List.filled(count, [0; element_bytes]) }
 
 fn expect_room_in_proportion(starting: Int, inserts: [Int]) {
   tasks.isolated(limits: tasks.Limits { memory: 1 << 30 }, () => {

@@ -1,9 +1,6 @@
 // A table refuses the snapshots of one that has another id.
 import piecetable { OnConflict, PieceTable, Snapshot }
-import sim
-import tasks
-
-fn table_of(text: Str, id: Int) -> PieceTable<u8> { PieceTable.new(copy text.bytes, id) }
+import ./helpers { expect_panic, table_of }
 
 // Every call that takes a snapshot.
 type Use =
@@ -33,11 +30,6 @@ fn Use.make(self, take table: PieceTable<u8>, snapshot: Snapshot) {
     :replay_to => _ = table.replay(table.snapshot(), snapshot)
     :replay_both => _ = table.replay(snapshot, snapshot)
   }
-}
-
-fn expect_panic(work: fn()) {
-  sim.allow_panics(1)
-  expect tasks.isolated(work) fails tasks.StopReport { reason: :panic, .. }
 }
 
 test "a slice of one document can't be used with another" {
