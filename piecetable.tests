@@ -160,40 +160,30 @@ test "a report applies even if another table's stamps have put shared pieces out
     == [change((0, 0), (0, 1)), change((1, 2), (2, 2))]
 }
 
-type Misuse =
+// tests/two_tables.tests has the other kind of mistake, which is to use another table's snapshot.
+type BadPosition =
   | insert_before_start
   | insert_past_end
   | delete_backward
   | delete_past_end
   | replace_past_end
   | slice_past_end
-  | restore_foreign
-  | read_foreign
   | paste_past_end
-  | paste_foreign
-  | replay_from_foreign
-  | replay_to_foreign
 
-fn commit(misuse: Misuse) {
+fn BadPosition.make(self) {
   var table = table_of("abc")
-  foreign = table_of("longer").snapshot()
-  match misuse {
+  match self {
     :insert_before_start => table.insert(-1, ['x'])
     :insert_past_end => table.insert(4, ['x'])
     :delete_backward => table.delete(2, 1)
     :delete_past_end => table.delete(0, 4)
     :replace_past_end => table.replace(3, 4, ['x'])
     :slice_past_end => _ = table.slice(1, 4)
-    :restore_foreign => table.restore(foreign)
     :paste_past_end => table.paste(4, table.snapshot())
-    :paste_foreign => table.paste(0, foreign)
-    :read_foreign => _ = table.get_in(foreign, 0)
-    :replay_from_foreign => _ = table.replay(foreign, table.snapshot())
-    :replay_to_foreign => _ = table.replay(table.snapshot(), foreign)
   }
 }
 
-test "a caller's mistake panics" {
-  misuse = each(Misuse.all)
-  expect_panic(() => commit(misuse))
+test "a position that's out of range panics" {
+  mistake = each(BadPosition.all)
+  expect_panic(() => mistake.make())
 }

@@ -88,6 +88,13 @@ test "a table that's given no id has the id 0" {
   expect table_of("xyz", 0).covers(snapshot) and not table_of("xyz", 1).covers(snapshot)
 }
 
+// Comparing reads no storage, so it's the one use that can't tell.
+test "a table refuses a snapshot of another with the same id, if that one has stored more" {
+  snapshot = table_of("longer", 1).snapshot()
+  use = each(Use.all.filter(use => not (use is :compare_to | :compare_from)))
+  expect_panic(() => use.make(table_of("abc", 1), snapshot))
+}
+
 // The tables have the same contents, so only their ids tell them apart.
 test "a call panics just when the ids differ" (
   id: Int,
