@@ -109,6 +109,16 @@ test "a report gives each changed span's place in both snapshots" {
   expect second.changes_to(second) == []
 }
 
+test "a report on two slices counts from the start of each" {
+  var table = table_of("abcdefgh")
+  first = table.slice(1, 6)
+  table.replace(4, 5, copy "XY".bytes)
+  second = table.slice(3, 9)
+  expect table.list_of(first) == "bcdef".bytes and table.list_of(second) == "dXYfgh".bytes
+  expect first.changes_to(second)
+    == [change((0, 2), (0, 0)), change((3, 4), (1, 3)), change((5, 5), (4, 6))]
+}
+
 test "deleting and putting back identical content is a change, whether it's inserted or pasted" {
   var table = table_of("abcd")
   first = table.snapshot()

@@ -316,3 +316,98 @@ test "an undo is redone by replaying from after it to before it, even where forw
   write(edit table, 2, 2, "!")
   expect table.replay(d, c) == [] and text_of(table) == "abcd!"
 }
+
+test "a conflict between slices can span the whole sequence, unless they're an element wider" {
+  var table = table_of("one two three four")
+  a = table.snapshot()
+  write(edit table, 8, 13, "3")
+  b = table.snapshot()
+
+  choice = each(OnConflict.all)
+  expect table.replay(b.slice(8, 9), a.slice(8, 13), choice) == [conflict((0, 1), (0, 5), (0, 14))]
+  expect text_of(table) == match choice {
+    :refuse | :keep_current => "one two 3 four"
+    :take_target => "three"
+    :keep_both => "one two 3 fourthree"
+  }
+
+  table.restore(b)
+  expect table.replay(b.slice(7, 10), a.slice(7, 14)) == []
+  expect text_of(table) == "one two three four" and a.changes_to(table.snapshot()) == []
+}
+
+test "content that's cut and pasted is new, so a delete of it is dropped, and two moves repeat it" {
+  var table = table_of("one two three ")
+  a = table.snapshot()
+  table.delete(0, 4)
+  b = table.snapshot()
+  table.paste(10, a.slice(0, 4))
+  c = table.snapshot()
+  expect text_of(table) == "two three one "
+  expect a.changes_to(c) == [change((0, 4), (0, 0)), change((14, 14), (10, 14))]
+  expect table.replay(a, b) == [] and text_of(table) == "two three one "
+
+  table.restore(b)
+  table.paste(4, a.slice(0, 4))
+  d = table.snapshot()
+  table.restore(c)
+  expect table.replay(a, d) == [] and text_of(table) == "two one three one "
+}
+
+test "edits are undone oldest first, and redone in another order" {
+  var table = table_of("abcdef")
+  a = table.snapshot()
+  write(edit table, 1, 1, "X")
+  b = table.snapshot()
+  table.delete(3, 4)
+  c = table.snapshot()
+  write(edit table, 5, 6, "YZ")
+  d = table.snapshot()
+
+  expect table.replay(b, a) == [] and text_of(table) == "abdeYZ"
+  e = table.snapshot()
+  expect table.replay(c, b) == [] and text_of(table) == "abcdeYZ"
+  f = table.snapshot()
+  expect table.replay(d, c) == [] and text_of(table) == "abcdef"
+  g = table.snapshot()
+  expect a.changes_to(g) == []
+
+  expect table.replay(e, d) == [] and text_of(table) == "aXbcdef"
+  expect table.replay(g, f) == [] and text_of(table) == "aXbcdeYZ"
+  expect table.replay(f, e) == [] and text_of(table) == "aXbdeYZ"
+  expect d.changes_to(table.snapshot()) == []
+}
+
+test "undoing one of two pastes of a slice removes that one, though they read the same" {
+  var table = table_of("ab-")
+  a = table.snapshot()
+  table.paste(3, a.slice(0, 2))
+  b = table.snapshot()
+  table.paste(5, a.slice(0, 2))
+  c = table.snapshot()
+
+  expect table.replay(b, a) == [] and text_of(table) == "ab-ab"
+  expect c.changes_to(table.snapshot()) == [change((3, 5), (3, 3))]
+  expect table.list_of(b) == table.list()
+  expect b.changes_to(table.snapshot()) == [change((3, 5), (3, 5))]
+}
+
+test "keeping both again adds the target's span again, and such a merge can be undone" {
+  var table = table_of("eggs,")
+  a = table.snapshot()
+  write(edit table, 5, 5, "milk,")
+  b = table.snapshot()
+  table.restore(a)
+  write(edit table, 5, 5, "tea,")
+  c = table.snapshot()
+
+  expect table.replay(a, b, :keep_both) == [conflict((5, 5), (5, 10), (5, 9))]
+  m = table.snapshot()
+  expect table.replay(a, b, :keep_both) == [conflict((5, 5), (5, 10), (5, 14))]
+  expect text_of(table) == "eggs,tea,milk,milk,"
+
+  table.restore(m)
+  write(edit table, 0, 0, "ham,")
+  expect table.replay(m, c) == [] and text_of(table) == "ham,eggs,tea,"
+  expect c.changes_to(table.snapshot()) == [change((0, 0), (0, 4))]
+}
