@@ -106,3 +106,44 @@ fn undone(take lines: List<Text>) -> List<Text> {
 
 fn main() { Console.print(undone(["first line"]).join("\n")) }
 END
+
+# So does one that relies on a replay's claims, without the help of the package's saved proofs.
+check_release 'false 1 2' <<'END'
+import local/piecetable { Conflict, Id, PieceTable, Snapshot }
+
+fn merge_or_leave(edit table: PieceTable<Char>, source: Snapshot, target: Snapshot) -> Bool {
+  require table.covers(source), table.covers(target)
+  claim result or table.contents() == (old table).contents()
+  claim result or every element: Id {
+    table.has_issued(id: element) == (old table).has_issued(id: element)
+  }
+
+  table.replay(source, target).is_empty()
+}
+
+fn preview_and_keep_both(
+  edit table: PieceTable<Char>,
+  source: Snapshot,
+  target: Snapshot,
+) -> (List<Conflict>, List<Conflict>) {
+  require table.covers(source), table.covers(target)
+  claim result.0 == result.1
+  claim every conflict in result.1 { conflict.target.end <= target.size() }
+
+  current = table.snapshot()
+  preview = table.replay(source, target, :keep_current)
+  table.restore(current)
+  (preview, table.replay(source, target, :keep_both))
+}
+
+fn main() {
+  var table = PieceTable<Char>.new([])
+  first = table.snapshot()
+  table.insert(0, ['a'])
+  branch = table.snapshot()
+  table.replace(0, 1, ['b'])
+  is_merged = merge_or_leave(edit table, first, branch)
+  (_, conflicts) = preview_and_keep_both(edit table, first, branch)
+  Console.print("{is_merged} {conflicts.size} {table.size()}")
+}
+END
