@@ -180,9 +180,9 @@ Finding the conflicts is only tested. So it isn't proved that a replay goes thro
 - **Spare room is freed.** tests/spare_room.tests checks that it makes no difference to the bytes that a table holds. test/memory.stet checks a program's peak memory, for short reads into large buffers and for an insert of 170 million samples.
 - **Small tables stay small.** tests/spare_room.tests checks a table's room after each of a series of inserts. test/memory.stet allows 200 MB for 200,000 tables of 13 characters, and test/wasm_memory.sh keeps 22 tables of one large element each in WebAssembly.
 - **The times under Calls.** tests/costs.tests holds the calls to a number of the test runner's steps, on tables of up to 65,536 pieces or 2,000 blocks of storage. Comparing is only quick because Stet's `==` doesn't look inside a node that both sides share, and those tests fail if it does. It does in JavaScript and Go, where they don't run.
-- **Undo stays quick.** tests/costs.tests undoes and redoes random histories, and counts the steps of each replay and report. test/undo_all.sh times undoing and redoing 20,000 edits, with and without others to keep.
+- **Undo stays quick.** tests/costs.tests undoes and redoes random histories, and counts the steps of each replay and report. timed/undo_all.stet times undoing and redoing 20,000 edits, with and without others to keep.
 - **How many pieces there are:** that an edit adds two at most, and that neighbours merge.
 - **Importing.** test/import.sh adds the package to a new project, and releases the examples above, a program that makes every call on nine types of element, and one that relies on the claims.
-- **Size.** test/large.stet makes 100,000 edits and reports on a sequence of 2^36 elements, and undoes them by a replay. test/large_replay.stet allows two seconds to merge two branches of 100,000 edits each, two more to undo 10,000 keystrokes in the result, and two to keep both sides of 100,000 conflicts.
+- **Size.** test/large.stet makes 100,000 edits and reports on a sequence of 2^36 elements, and undoes them by a replay. timed/large_replay.stet allows two seconds to merge two branches of 100,000 edits each, two more to undo 10,000 keystrokes in the result, and two to keep both sides of 100,000 conflicts.
 
 tests/model.tests also runs generated edits and replays beside a plain list, and compares the contents, snapshots and reports. tests/two_tables.tests gives each call another table's snapshots. The microseconds above were measured, and no test checks them.

@@ -2,14 +2,11 @@
 // these calls took time for each element, the script would never end.
 import piecetable { PieceTable }
 import random
+import ./support/checks { check }
 
 const stored = 1 << 22
 const doublings = 14
 const edit_count = 100_000
-
-fn check(is_right: Bool, what: Str) {
-  if not is_right { panic("wrong: {what}") }
-}
 
 fn main() {
   var table = PieceTable.new(List.filled_by(stored, i => i)), rng = random.new(1)

@@ -9,7 +9,7 @@ fn cut_buffer(count: Int) -> List<u8> {
   buffer
 }
 
-fn check<T: Owned>(what: Str, table: PieceTable<T>, size: Int, under_mb: Int) {
+fn check_peak<T: Owned>(what: Str, table: PieceTable<T>, size: Int, under_mb: Int) {
   :ok(_, _, peak) = Process.resource_usage() else panic("the system reports peak memory")
   Console.print("{what}: the peak so far is {peak / 1_000_000} MB")
   if table.size() != size or table.runs().sum(run => run.size) != size {
@@ -22,13 +22,13 @@ fn check<T: Owned>(what: Str, table: PieceTable<T>, size: Int, under_mb: Int) {
 fn insert_buffers(times: Int, count: Int) {
   var table = PieceTable<u8>.new([])
   for _ in 0..times { table.insert(table.size(), cut_buffer(count)) }
-  check("{times} inserts of {count} bytes", table, times * count, under_mb: 50)
+  check_peak("{times} inserts of {count} bytes", table, times * count, under_mb: 50)
 }
 
 fn replace_with_buffers(times: Int, count: Int) {
   var table = PieceTable<u8>.new([])
   for _ in 0..times { table.replace(0, table.size(), cut_buffer(count)) }
-  check("{times} replaces by {count} bytes", table, count, under_mb: 50)
+  check_peak("{times} replaces by {count} bytes", table, count, under_mb: 50)
 }
 
 fn fill_sheet(count: Int) {
@@ -39,13 +39,13 @@ fn fill_sheet(count: Int) {
     cells.push(cell)
   }
 
-  check("{count} small tables", cells[count - 1], 13, under_mb: 200)
+  check_peak("{count} small tables", cells[count - 1], 13, under_mb: 200)
 }
 
 fn import_audio(samples: Int) {
   var table = PieceTable<i16>.new([])
   table.insert(0, List.filled(samples, i16(1)))
-  check("an insert of {samples} samples", table, samples, under_mb: 400)
+  check_peak("an insert of {samples} samples", table, samples, under_mb: 400)
 }
 
 fn main() {

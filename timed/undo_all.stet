@@ -1,27 +1,9 @@
 // Times undoing 20,000 scattered inserts one at a time, and replaying them one at a time.
 import piecetable { Change, PieceTable, Snapshot, Span }
-import unix { Process }
+import ../test/support/checks { check, check_time }
 
 const length = 1_000_000
 const edit_count = 20_000
-
-fn check(is_right: Bool, what: Str) {
-  if not is_right { panic("wrong: {what}") }
-}
-
-// Scripts run side by side, so this leaves out the time spent waiting for a core.
-fn cpu_time() -> Duration {
-  :ok(user, system, _) = Process.resource_usage() else panic("the system reports CPU time")
-  Duration.from_ms((user + system) / 1000)
-}
-
-fn check_time(what: Str, limit: Duration, work: fn()) {
-  start = cpu_time()
-  work()
-  taken = cpu_time() - start
-  Console.print("{what} took {taken}")
-  if taken >= limit { panic("{what} should take under {limit}") }
-}
 
 fn replay_all(edit table: PieceTable<u8>, saved: [Snapshot]) {
   for i in 0..edit_count {
