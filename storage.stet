@@ -44,7 +44,7 @@ pub fn Storage.new(take contents: List<T>) -> Storage<T> {
   claim identical(result.all(), old contents)
 
   var storage = Storage<T> { blocks: [], room: 0, size: 0, log: proof_only([]) }
-  storage.store(contents)
+  if not contents.is_empty() { storage.add_block(contents, room: 0) }
   storage
 }
 
@@ -52,7 +52,14 @@ pub fn Storage.new(take contents: List<T>) -> Storage<T> {
 pub fn Storage.append(edit self, take elements: List<T>) {
   claim identical(@all(), old @all() + old elements)
 
-  @store(if @room < elements.size <= longest_moved { @fitted(elements) } else { elements })
+  if elements.size <= @room {
+    @add_to_last_block(elements)
+  } else if elements.size <= longest_moved {
+    room = room_after(elements.size, @size)
+    @add_block(with_exact_room(elements, room), room)
+  } else {
+    @add_block(elements, room: 0)
+  }
 }
 
 // The room to leave after the first `count` elements of a new block. It's no more than has been
@@ -61,33 +68,43 @@ pub fn Storage.append(edit self, take elements: List<T>) {
 // most.
 fn room_after(count: Size, stored: Size) -> Size { min(max(block_room - count, 0), stored) }
 
-// Moves the elements to a list with just the room that their block needs. `shrink_to_fit` would
-// move a short list twice, since its block then has to grow.
-fn Storage.fitted(self, take elements: List<T>) -> List<T> {
+// Moves the elements to a list with room for just `room` more. `shrink_to_fit` would move a short
+// list twice, since it then has to grow.
+fn with_exact_room<T: Owned>(take elements: List<T>, room: Size) -> List<T> {
   var block = List<T>()
-  block.reserve_exact(elements.size + room_after(elements.size, @size))
+
+  // This is the only time that a block's room is reserved, and it's what keeps the block's elements
+  // from moving as it fills.
+  block.reserve_exact(elements.size + room)
   block.append(elements)
   block
 }
 
-// Adds the elements to the last block if they fit. Otherwise their list becomes a block.
-fn Storage.store(edit self, take elements: List<T>) {
+fn Storage.add_to_last_block(edit self, take elements: List<T>) {
+  proved require elements.size <= @room
   claim identical(@all(), old @all() + old elements)
 
   count = elements.size
   if count == 0 { return }
   @log = proof_only(@log + elements.map(element => Logged { element }))
+  @blocks[@blocks.size - 1].elements.append(elements)
+  @room -= count
+  @size = grown_size(@size, count)
+}
 
-  if count <= @room {
-    @blocks[@blocks.size - 1].elements.append(elements)
-    @room -= count
-  } else {
-    @room = room_after(count, @size)
-    elements.reserve_exact(@room)
-    @blocks.push(Block { start: @size, elements })
-  }
+// Makes the list a block, as it is. It must already have room for `room` more elements.
+fn Storage.add_block(edit self, take elements: List<T>, room: Size) {
+  claim identical(@all(), old @all() + old elements)
 
-  @size = Size.of(@size + count) else panic("storage holds 2^56 elements at most")
+  count = elements.size
+  @log = proof_only(@log + elements.map(element => Logged { element }))
+  @blocks.push(Block { start: @size, elements })
+  @room = room
+  @size = grown_size(@size, count)
+}
+
+fn grown_size(stored: Size, count: Size) -> Size {
+  Size.of(stored + count) else panic("storage holds 2^56 elements at most")
 }
 
 pub fn Storage.at(self, address: Int) -> read T {
