@@ -28,7 +28,7 @@ data PlacedNode { position: Size, node: Frozen<Node> }
 
 // The parts of one tree that haven't been found in the other. A subtree that isn't found whole is
 // opened, which leaves its root's piece and two lower subtrees.
-type Side { whole: ProofOnly<Tree>, subtrees: List<PlacedNode>, loose: List<PlacedPiece> }
+type Remainder { whole: ProofOnly<Tree>, subtrees: List<PlacedNode>, loose: List<PlacedPiece> }
   claim every subtree in @subtrees { holds_at(@whole, subtree.position, ids(subtree.node)) }
   claim every placed in @loose { holds_at(@whole, placed.position, placed.piece.ids()) }
 
@@ -50,7 +50,7 @@ fn kept_runs(before_tree: Tree, after_tree: Tree) -> List<Kept> {
   claim every run in result { run.is_in(before_tree, after_tree) }
   claim if are_distinct { is_complete(result, ids(before_tree), ids(after_tree)) }
 
-  var before = Side.new(before_tree), after = Side.new(after_tree), kept = List<Kept>()
+  var before = Remainder.new(before_tree), after = Remainder.new(after_tree), kept = List<Kept>()
   for height in reverse 1..max(pieces.height_of(before_tree), pieces.height_of(after_tree)) + 1 {
     invariant before.is_below(height) and after.is_below(height)
     invariant if are_distinct { is_divided(before, after, kept) }
@@ -70,14 +70,15 @@ fn kept_runs(before_tree: Tree, after_tree: Tree) -> List<Kept> {
   kept + rest
 }
 
-// Returns the subtrees of one height that both sides have, and opens the others of that height.
-fn match_subtrees(edit before: Side, edit after: Side, height: Int) -> List<Kept> {
+// Returns the subtrees of one height that both remainders have, and opens the others of that
+// height.
+fn match_subtrees(edit before: Remainder, edit after: Remainder, height: Int) -> List<Kept> {
   claim before.whole == old before.whole and after.whole == old after.whole
   claim every run in result { run.is_in(before.whole, after.whole) }
   claim if (old before).is_below(height + 1) { before.is_below(height) }
   claim if (old after).is_below(height + 1) { after.is_below(height) }
 
-  // What a side gives up is just what's in the runs.
+  // What a remainder gives up is just what's in the runs.
   claim every at: Int {
     before.holders(at) + runs_before(result, at) == (old before).holders(at)
   }
@@ -108,7 +109,7 @@ fn match_subtrees(edit before: Side, edit after: Side, height: Int) -> List<Kept
       }
     }
 
-    // `==` doesn't look inside a Frozen that both sides share, except in JavaScript and Go.
+    // `==` doesn't look inside a Frozen that both trees share, except in JavaScript and Go.
     if unmatched.get(subtree.node.piece) is some(twin) and twin.node == subtree.node {
       kept.push(Kept { before: subtree.position, after: twin.position, size: subtree.node.size })
       _ = unmatched.swap_remove(subtree.node.piece)
@@ -132,23 +133,23 @@ fn match_subtrees(edit before: Side, edit after: Side, height: Int) -> List<Kept
   kept
 }
 
-fn Side.new(tree: Tree) -> Side {
+fn Remainder.new(tree: Tree) -> Remainder {
   claim result.whole == tree
   claim result.is_below(pieces.height_of(tree) + 1)
   claim every at: Int { result.holders(at) == one_if(0 <= at < pieces.size_of(tree)) }
 
-  var side = Side { whole: proof_only(tree), subtrees: [], loose: [] }
-  side.add(tree, 0)
-  side
+  var remainder = Remainder { whole: proof_only(tree), subtrees: [], loose: [] }
+  remainder.add(tree, 0)
+  remainder
 }
 
-fn Side.add(edit self, tree: Tree, position: Size) {
+fn Remainder.add(edit self, tree: Tree, position: Size) {
   proved require holds_at(@whole, position, ids(tree))
 
   if tree is some(node) { @subtrees.push(PlacedNode { position, node }) }
 }
 
-fn Side.remove_level(edit self, height: Int) -> List<PlacedNode> {
+fn Remainder.remove_level(edit self, height: Int) -> List<PlacedNode> {
   claim every subtree in result { holds_at(@whole, subtree.position, ids(subtree.node)) }
   claim every subtree in result { subtree.node.height == height }
   claim if (old self).is_below(height + 1) { @is_below(height) }
@@ -162,7 +163,7 @@ fn Side.remove_level(edit self, height: Int) -> List<PlacedNode> {
 }
 
 // The same, keyed by the piece at each subtree's root.
-fn Side.remove_level_by_piece(edit self, height: Int) -> Map<Piece, PlacedNode> {
+fn Remainder.remove_level_by_piece(edit self, height: Int) -> Map<Piece, PlacedNode> {
   claim every _, subtree in result { holds_at(@whole, subtree.position, ids(subtree.node)) }
   claim every _, subtree in result { subtree.node.height == height }
   claim if (old self).is_below(height + 1) { @is_below(height) }
@@ -188,7 +189,7 @@ fn Side.remove_level_by_piece(edit self, height: Int) -> Map<Piece, PlacedNode> 
   by_piece
 }
 
-fn Side.open(edit self, subtree: PlacedNode) {
+fn Remainder.open(edit self, subtree: PlacedNode) {
   proved require holds_at(@whole, subtree.position, ids(subtree.node))
   claim if (old self).is_below(subtree.node.height) { @is_below(subtree.node.height) }
   claim every at: Int {
@@ -202,26 +203,26 @@ fn Side.open(edit self, subtree: PlacedNode) {
   @add(node.right, position + node.piece.size())
 }
 
-fn Side.sort_loose(edit self) {
+fn Remainder.sort_loose(edit self) {
   claim @loose.is_sorted_by(placed => (placed.piece.stamp, placed.piece.start))
   claim every at: Int { @holders(at) == (old self).holders(at) }
 
   @loose.sort_by(placed => (placed.piece.stamp, placed.piece.start))
 }
 
-// Finds the elements that the two sides' loose pieces share, once those are sorted.
-fn overlaps(before: Side, after: Side) -> List<Kept> {
+// Sweeps through the two remainders' sorted loose pieces, and finds the elements that they share.
+fn overlaps(before: Remainder, after: Remainder) -> List<Kept> {
   claim every run in result { run.is_in(before.whole, after.whole) }
-  claim if can_merge(before, after) {
+  claim if can_sweep(before, after) {
     has_overlaps(result, before, after, before.loose.size, after.loose.size)
   }
 
   var kept = List<Kept>(), i = 0, j = 0
   while i < before.loose.size and j < after.loose.size {
     // Each shared id is in one run so far, or is in pieces that neither index has passed.
-    invariant if can_merge(before, after) { has_overlaps(kept, before, after, i, j) }
+    invariant if can_sweep(before, after) { has_overlaps(kept, before, after, i, j) }
 
-    proof if can_merge(before, after) { merge_step(kept, before, after, i, j) }
+    proof if can_sweep(before, after) { sweep_step(kept, before, after, i, j) }
     if overlap(before.loose[i], after.loose[j]) is some(run) { kept.push(run) }
     if ends_first(before.loose[i].piece, after.loose[j].piece) { i += 1 } else { j += 1 }
   }
@@ -263,7 +264,7 @@ fn gaps(kept: [Kept], before: Tree, after: Tree) -> List<Change> {
       is_exact(ids(before), ids(after), changes) and (before_at, after_at) == end_of(kept[..index])
     }
 
-    // One table's runs are always in the same order on both sides. If another table's snapshot got
+    // One table's runs are always in the same order in both trees. If another table's snapshot got
     // mixed in and they aren't, the run becomes part of a change, and the report still applies.
     prove if is_full { run.before >= before_at and run.after >= after_at }
     if run.before < before_at or run.after < after_at { continue }

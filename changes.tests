@@ -1,7 +1,7 @@
 test "comparing across one edit matches whole subtrees, and not each piece" {
   var tree: Tree = none
   for i in 0..2000 {
-    tree = pieces.splice(tree, 3 * i, 3 * i, pieces.span(4 * i, 4 * i + 3))
+    tree = pieces.splice(tree, 3 * i, 3 * i, pieces.from_addresses(4 * i, 4 * i + 3))
   }
 
   for at in 0..6000 by 100 {

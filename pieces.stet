@@ -56,7 +56,7 @@ pub fn size_of(tree: Tree) -> Size { tree?.size else 0 }
 pub fn height_of(tree: Tree) -> Size { tree?.height else 0 }
 
 // The elements at the addresses start..end, as one piece, or as none if the range is empty.
-pub fn span(start: Size, end: Size) -> Tree {
+pub fn from_addresses(start: Size, end: Size) -> Tree {
   claim ids(result) == id_range(0, start, end)
 
   if start < end { branch(none, Piece { stamp: 0, start, end }, none) } else { none }

@@ -54,8 +54,8 @@ test "every slice of a small tree is right, and balanced" {
 }
 
 test "an empty range of addresses has no piece" {
-  expect span(3, 3) is none
-  expect listed_addresses(span(3, 5)) == [3, 4]
+  expect from_addresses(3, 3) is none
+  expect listed_addresses(from_addresses(3, 5)) == [3, 4]
 }
 
 test "every splice of a small tree is right, and balanced" {
@@ -85,10 +85,10 @@ test "a splice cuts one piece in two at most" {
 test "pieces merge again, wherever in the tree they were parted" {
   tree = scattered(each(1..20))
   for at in 0..=size_of(tree) {
-    parted = splice(tree, at, at, span(1000, 1002))
+    parted = splice(tree, at, at, from_addresses(1000, 1002))
     expect pieces_of(splice(parted, at, at + 2, none)) == pieces_of(tree)
 
-    longer = splice(parted, at + 2, at + 2, span(1002, 1003))
+    longer = splice(parted, at + 2, at + 2, from_addresses(1002, 1003))
     expect pieces_of(longer).size == pieces_of(parted).size
   }
 }

@@ -17,7 +17,7 @@ pub type Span = changes.Span
 pub type Conflict = merge.Conflict
 pub type OnConflict = merge.OnConflict
 
-// Only claims use this.
+// An element's id, which only claims use. It has nothing to do with a table's `id`.
 pub type Id = identity.Id
 
 // It's unique so that it's never copied by accident, along with every element that it has stored.
@@ -30,11 +30,13 @@ pub unique type PieceTable<T: Owned> {
   order: ProofOnly<List<Id>>,
 }
   claim is_within(pieces.addresses(@tree), @storage.size)
-  claim every id in @order { id.address < @storage.size and id.stamp <= @last_stamp }
+  claim every element_id in @order {
+    element_id.address < @storage.size and element_id.stamp <= @last_stamp
+  }
   claim every pub method { @id == old @id }
   // Storage is append-only.
   claim every pub method { (old self).stored().is_prefix_of(@stored()) }
-  // Only `restore` and `replay` bring an id back. No other edit repeats one, or reorders two.
+  // Only `restore` and `replay` bring an element back. No other edit repeats or reorders any.
   claim every pub method except [restore, replay] {
     every snapshot: Snapshot {
       if (old self).is_aligned_with(snapshot) { @is_aligned_with(snapshot) }
@@ -54,7 +56,7 @@ pub fn PieceTable.new(take contents: List<T>, id: Int = 0) -> PieceTable<T> {
   claim result.is_aligned_with(result.snapshot())
 
   storage = Storage.new(contents)
-  tree = pieces.span(0, storage.size)
+  tree = pieces.from_addresses(0, storage.size)
   proof identity.edit_extends_order([], [], 0, 0, pieces.ids(tree))
   PieceTable { id, storage, tree, last_stamp: 0, replays: 0, order: proof_only(pieces.ids(tree)) }
 }
@@ -91,7 +93,7 @@ pub fn PieceTable.replace(edit self, start: Int, end: Int, take elements: List<T
 
   address = @storage.size
   @storage.append(elements)
-  added = pieces.span(address, @storage.size)
+  added = pieces.from_addresses(address, @storage.size)
   @order = proof_only(with_added(@order, pieces.ids(@tree), start, pieces.ids(added)))
   @tree = pieces.splice(@tree, start, end, added)
   proof edit_keeps_alignment(old self, self, start, end, pieces.ids(added))
@@ -203,7 +205,7 @@ fn PieceTable.paste_targets(edit self, target: Snapshot, conflicts: [Conflict], 
   claim @id == old @id and identical(@stored(), (old self).stored())
   claim identical(@contents(), merge.with_targets(kept, of_target, conflicts, starts))
   claim if conflicts.size == 0 { @ids() == (old self).ids() }
-  claim every id in (old self).ids() { @ids().has(id) }
+  claim every element_id in (old self).ids() { @ids().has(element_id) }
   claim every snapshot: Snapshot {
     if (old self).is_aligned_with(snapshot) { @is_aligned_with(snapshot) }
   }
@@ -336,7 +338,8 @@ pub spec fn Snapshot.ids(self) -> [Id] { pieces.ids(@tree) }
 
 pub spec fn PieceTable.ids(self) -> [Id] { pieces.ids(@tree) }
 
-// True of every id that the table has given to an element so far.
+// True of every id that the table has given to an element so far. The parameter isn't the table's
+// `id`, but importers' claims may pass it by that name.
 pub spec fn PieceTable.has_issued(self, id: Id) -> Bool {
   id.address < @storage.size and id.stamp <= @last_stamp
 }
@@ -351,7 +354,9 @@ pub spec fn PieceTable.is_edit_of(self, earlier: PieceTable<T>, start: Int, end:
   added = @ids()[start..added_end]
   @ids() == spliced(earlier.ids(), start, end, added)
     and identity.has_no_repeats(added)
-    and (every id in added { @has_issued(id) and not earlier.has_issued(id) })
+    and (every element_id in added {
+      @has_issued(element_id) and not earlier.has_issued(element_id)
+    })
     and @storage.size >= earlier.storage.size
     and @last_stamp >= earlier.last_stamp
 }
@@ -360,8 +365,8 @@ pub spec fn PieceTable.is_edit_of(self, earlier: PieceTable<T>, start: Int, end:
 pub spec fn PieceTable.is_aligned_with(self, snapshot: Snapshot) -> Bool {
   claim if result {
     are_aligned(snapshot.ids(), @ids())
-      and (every id in snapshot.ids() { @has_issued(id) })
-      and (every id in @ids() { @has_issued(id) })
+      and (every element_id in snapshot.ids() { @has_issued(element_id) })
+      and (every element_id in @ids() { @has_issued(element_id) })
   }
 
   follows(snapshot.ids(), @order) and follows(@ids(), @order)
@@ -403,7 +408,8 @@ proof fn edit_keeps_alignment<T: Owned>(
   added: [Id],
 ) {
   require 0 <= start <= end <= earlier.size()
-  require identity.has_no_repeats(added), every id in added { not earlier.has_issued(id) }
+  require identity.has_no_repeats(added),
+    every element_id in added { not earlier.has_issued(element_id) }
   require later.ids() == spliced(earlier.ids(), start, end, added)
   require later.order == with_added(earlier.order, earlier.ids(), start, added)
   claim every snapshot: Snapshot {

@@ -1,9 +1,9 @@
 // Why a report on two aligned snapshots names nothing that they share.
 //
 // Each position of each tree is always in just one subtree, loose piece or matched run. Once the
-// subtrees are gone, an id that both trees have is either in a matched run or loose on both sides,
-// where the merge finds it. So the runs hold each shared id once. Since the trees are aligned, the
-// sorted runs then ascend in both, and `gaps` skips none.
+// subtrees are gone, an id that both trees have is either in a matched run or loose in both trees,
+// where the sweep in `overlaps` finds it. So the runs hold each shared id once. Since the trees are
+// aligned, the sorted runs then ascend in both, and `gaps` skips none.
 part of changes
 
 spec fn Kept.covers_before(self, position: Int) -> Bool { @before <= position < @before + @size }
@@ -94,20 +94,20 @@ spec fn nodes_at(subtrees: [PlacedNode], at: Int) -> Int {
 
 spec fn pieces_at(loose: [PlacedPiece], at: Int) -> Int { loose.count(placed => placed.covers(at)) }
 
-// How many of a side's parts cover a position.
-spec fn Side.holders(self, at: Int) -> Int { nodes_at(@subtrees, at) + pieces_at(@loose, at) }
+// How many of a remainder's parts cover a position.
+spec fn Remainder.holders(self, at: Int) -> Int { nodes_at(@subtrees, at) + pieces_at(@loose, at) }
 
-spec fn Side.is_below(self, height: Int) -> Bool {
+spec fn Remainder.is_below(self, height: Int) -> Bool {
   every subtree in @subtrees { subtree.node.height < height }
 }
 
-// No id is in two of a side's parts.
-spec fn Side.is_distinct(self) -> Bool {
+// No id is in two of a remainder's parts.
+spec fn Remainder.is_distinct(self) -> Bool {
   has_no_repeats(ids(@whole)) and every at: Int { @holders(at) <= 1 }
 }
 
-// Each position of each side is in just one of its parts, or else in just one run.
-spec fn is_divided(before: Side, after: Side, kept: [Kept]) -> Bool {
+// Each position of each tree is in just one part of its remainder, or else in just one run.
+spec fn is_divided(before: Remainder, after: Remainder, kept: [Kept]) -> Bool {
   (every at: Int {
     before.holders(at) + runs_before(kept, at) == one_if(0 <= at < pieces.size_of(before.whole))
   })
@@ -141,20 +141,20 @@ spec fn ids_ascend(loose: [PlacedPiece]) -> Bool {
   }
 }
 
-proof fn sorted_loose_ascends(side: Side) {
-  require side.is_distinct()
-  require side.loose.is_sorted_by(placed => (placed.piece.stamp, placed.piece.start))
-  claim ids_ascend(side.loose)
+proof fn sorted_loose_ascends(remainder: Remainder) {
+  require remainder.is_distinct()
+  require remainder.loose.is_sorted_by(placed => (placed.piece.stamp, placed.piece.start))
+  claim ids_ascend(remainder.loose)
 
-  loose = side.loose
+  loose = remainder.loose
   prove every j in 0..loose.size {
     every i in 0..j {
       not loose[i].has(Id { stamp: loose[j].piece.stamp, address: loose[j].piece.start })
     }
   } by {
     at = loose[j].position
-    covers_its_ids(side.whole, loose[i], at)
-    covers_its_ids(side.whole, loose[j], at)
+    covers_its_ids(remainder.whole, loose[i], at)
+    covers_its_ids(remainder.whole, loose[j], at)
     prove pieces_at(loose, at) <= 1
   }
 }
@@ -173,27 +173,27 @@ proof fn covers_its_ids(whole: Tree, placed: PlacedPiece, at: Int) {
   }
 }
 
-spec fn can_merge(before: Side, after: Side) -> Bool {
+spec fn can_sweep(before: Remainder, after: Remainder) -> Bool {
   has_no_repeats(ids(before.whole)) and ids_ascend(before.loose) and ids_ascend(after.loose)
 }
 
-// Whether both sides have an id, in their loose pieces from the indexes i and j on.
-spec fn is_in_both(before: Side, after: Side, i: Int, j: Int, id: Id) -> Bool {
+// Whether both remainders have an id, in their loose pieces from the indexes i and j on.
+spec fn is_in_both(before: Remainder, after: Remainder, i: Int, j: Int, id: Id) -> Bool {
   (any x in max(i, 0)..before.loose.size { before.loose[x].has(id) })
     and any y in max(j, 0)..after.loose.size { after.loose[y].has(id) }
 }
 
-// Each id that's loose on both sides is in one run, or else is still to be found from i and j on.
-spec fn has_overlaps(kept: [Kept], before: Side, after: Side, i: Int, j: Int) -> Bool {
+// Each id that's loose in both trees is in one run, or else is still to be found from i and j on.
+spec fn has_overlaps(kept: [Kept], before: Remainder, after: Remainder, i: Int, j: Int) -> Bool {
   every at, id in ids(before.whole) {
     runs_before(kept, at) + one_if(is_in_both(before, after, i, j, id))
       == one_if(is_in_both(before, after, 0, 0, id))
   }
 }
 
-// The piece that ends first shares nothing with the other side's later pieces, so it's done with.
-proof fn merge_step(kept: [Kept], before: Side, after: Side, i: Int, j: Int) {
-  require can_merge(before, after), has_overlaps(kept, before, after, i, j)
+// The piece that ends first shares nothing with the other tree's later pieces, so it's done with.
+proof fn sweep_step(kept: [Kept], before: Remainder, after: Remainder, i: Int, j: Int) {
+  require can_sweep(before, after), has_overlaps(kept, before, after, i, j)
   require 0 <= i < before.loose.size, 0 <= j < after.loose.size
 
   spec (one, other) = (before.loose[i], after.loose[j])
@@ -210,24 +210,26 @@ proof fn merge_step(kept: [Kept], before: Side, after: Side, i: Int, j: Int) {
   }
 }
 
-proof fn loose_at(side: Side, at: Int) {
-  require has_no_repeats(ids(side.whole)), 0 <= at < pieces.size_of(side.whole)
-  claim (side.holders(at) > nodes_at(side.subtrees, at))
-    == any x in 0..side.loose.size { side.loose[x].has(ids(side.whole)[at]) }
+proof fn loose_at(remainder: Remainder, at: Int) {
+  require has_no_repeats(ids(remainder.whole)), 0 <= at < pieces.size_of(remainder.whole)
+  claim (remainder.holders(at) > nodes_at(remainder.subtrees, at))
+    == any x in 0..remainder.loose.size { remainder.loose[x].has(ids(remainder.whole)[at]) }
 
-  prove every placed in side.loose { placed.covers(at) == placed.has(ids(side.whole)[at]) } by {
-    covers_its_ids(side.whole, placed, at)
+  prove every placed in remainder.loose {
+    placed.covers(at) == placed.has(ids(remainder.whole)[at])
+  } by {
+    covers_its_ids(remainder.whole, placed, at)
   }
 }
 
 // A run that covers an id in the second sequence covers it in the first.
-proof fn matched_on_both_sides(matched: [Kept], before: Tree, after: Tree, i: Int, j: Int) {
+proof fn matched_in_both_trees(matched: [Kept], before: Tree, after: Tree, i: Int, j: Int) {
   require has_no_repeats(ids(before)), every run in matched { run.is_in(before, after) }
   require 0 <= i < ids(before).size, 0 <= j < ids(after).size, ids(before)[i] == ids(after)[j]
   claim if runs_after(matched, j) > 0 { runs_before(matched, i) > 0 }
 }
 
-proof fn runs_are_complete(before: Side, after: Side, matched: [Kept], rest: [Kept]) {
+proof fn runs_are_complete(before: Remainder, after: Remainder, matched: [Kept], rest: [Kept]) {
   require has_no_repeats(ids(before.whole)), has_no_repeats(ids(after.whole))
   require before.subtrees.size == 0, after.subtrees.size == 0, is_divided(before, after, matched)
   require every run in matched { run.is_in(before.whole, after.whole) }
@@ -244,7 +246,7 @@ proof fn runs_are_complete(before: Side, after: Side, matched: [Kept], rest: [Ke
   } by {
     loose_at(before, i)
     loose_at(after, j)
-    matched_on_both_sides(matched, before.whole, after.whole, i, j)
+    matched_in_both_trees(matched, before.whole, after.whole, i, j)
   }
 }
 
