@@ -130,37 +130,6 @@ pub fn replay(
   }
 }
 
-// Whether the result is worth rebuilding on the target, given how many replays there have been
-// since the source was saved. This never changes an answer, only the time that later calls take.
-//
-// In a series of undos or redos, each target is the next source. Each change that's replayed puts
-// the target's pieces in new nodes, which every later comparison has to visit, even if they're
-// equal to the target's. Rebuilding leaves just the nodes of the current side's changes. It takes
-// about as long as the replay did, so a merge of two branches of about the same size goes without.
-pub fn Replayed.has_drifted(self, replays_since: Int) -> Bool {
-  max(replays_since, @target_changes.ceil_div(4)) > @current_changes
-}
-
-// The same sequence as `tree`, made of the nodes of `base` wherever the two have the same elements.
-pub fn rebuilt_on(base: Tree, tree: Tree) -> Tree {
-  claim ids(result) == ids(tree)
-
-  var rebuilt = base
-  report = changes.between(base, tree)
-  for index, change in report {
-    spec last = if index == 0 { no_change } else { report[index - 1] }
-
-    invariant ids(rebuilt) == ids(tree)[..last.after.end] + ids(base)[last.before.end..]
-
-    proof changes.each_change(ids(base), ids(tree), report, size_of(base), size_of(tree), index)
-    at = change.after.start
-    added = pieces.slice(tree, at, change.after.end)
-    rebuilt = pieces.splice(rebuilt, at, at + change.before.size(), added)
-  }
-
-  rebuilt
-}
-
 // Applies README.md's three rules.
 fn Group.outcome(self) -> Outcome {
   claim result is :conflict or @is_settled_by(result)

@@ -7,6 +7,7 @@
 pub module
 
 import ./changes
+import ./drift
 import ./identity { addresses_of, are_aligned, follows, with_added }
 import ./merge
 import ./pieces { Piece, Tree, ids_of }
@@ -26,7 +27,9 @@ pub unique type PieceTable<T: Owned> {
   storage: Storage<T>,
   tree: Tree,
   last_stamp: Size,
-  replays: Size,  // How many have gone through so far.
+  // How many replays have gone through. Each snapshot keeps this count, so that a replay can tell
+  // how many came after its source. drift.stet uses that to keep a series of them quick.
+  replays: Size,
   order: ProofOnly<List<Id>>,
 }
   claim is_within(pieces.addresses(@tree), @storage.size)
@@ -45,7 +48,8 @@ pub unique type PieceTable<T: Owned> {
 
 // The sequence as it once was, or a slice of that. It holds pieces and no elements, so copying one
 // takes constant time, and it's read through the table that made it. `stored` is how many elements
-// that table had stored by then, and `replays` is how many replays it had made.
+// that table had stored by then, and `replays` is its count of replays then, from which a later
+// replay works out how far the sequence has drifted from this snapshot's nodes.
 pub type Snapshot { pub readonly table_id: Int, tree: Tree, stored: Size, replays: Size }
   claim is_within(pieces.addresses(@tree), @stored)
 
@@ -183,8 +187,12 @@ pub fn PieceTable.replay(
   replayed = merge.replay(source.tree, target.tree, @tree, choice, @order)
   if on_conflict == :refuse and not replayed.conflicts.is_empty() { return replayed.conflicts }
 
-  has_drifted = replayed.has_drifted(@replays - source.replays)
-  @tree = if has_drifted { merge.rebuilt_on(target.tree, replayed.tree) } else { replayed.tree }
+  has_drifted = drift.is_worth_clearing(
+    @replays - source.replays,
+    replayed.target_changes,
+    replayed.current_changes,
+  )
+  @tree = if has_drifted { drift.rebuilt_on(target.tree, replayed.tree) } else { replayed.tree }
   @replays += 1
 
   if on_conflict == :keep_both { @paste_targets(target, replayed.conflicts, replayed.starts) }
