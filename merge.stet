@@ -1,4 +1,5 @@
-// Replays the changes from a source to a target on a third tree, the current one.
+// Merges the changes from a source to a target into a third tree, the current one, and finds the
+// conflicts. `PieceTable.replay` decides what becomes of those.
 //
 // Each side is a report from the source, and changes that overlap or touch there form a group. So
 // each of the source's elements in a group was removed by one side or the other, and unless the
@@ -13,16 +14,16 @@ import ./pieces { Tree, ids, size_of }
 // A group of changes that can't both take effect, with its span in each of the three sequences.
 pub data Conflict { source: Span, target: Span, current: Span }
 
-// If there are conflicts, a replay either changes nothing, or gives each of them the elements of
-// one side or both, and lets the other groups go through.
-pub type OnConflict = refuse | keep_current | take_target | keep_both
+// A conflict, and where its current span starts in the merged tree.
+pub data PlacedConflict { conflict: Conflict, start: Size }
 
-// What the current tree becomes. Unless the replay was refused, `starts` says where each conflict
-// has ended up in it. The last two fields count each side's changes from the source.
-pub data Replayed {
+pub fn PlacedConflict.end(self) -> Int { @start + @conflict.current.size() }
+
+// In `tree`, each conflict still has its current span, and the other groups have gone through. The
+// last two fields count each side's changes from the source.
+pub data Merged {
   tree: Tree,
-  conflicts: List<Conflict>,
-  starts: List<Int>,
+  placed: List<PlacedConflict>,
   target_changes: Size,
   current_changes: Size,
 }
@@ -53,32 +54,24 @@ type Side {
 
 const no_change = Change { before: Span { start: 0, end: 0 }, after: Span { start: 0, end: 0 } }
 
-// Only the table can make elements new, so it keeps both by keeping current and then pasting.
-pub fn replay(
-  source: Tree,
-  target: Tree,
-  current: Tree,
-  on_conflict: OnConflict,
-  order: ProofOnly<List<Id>>,
-) -> Replayed {
+pub fn three_way(source: Tree, target: Tree, current: Tree, order: ProofOnly<List<Id>>) -> Merged {
   spec three = three_of(source, target, current)
   spec in_order = three.follow(order)
 
   claim every id in ids(result.tree) { ids(target).has(id) or ids(current).has(id) }
-  claim every conflict in result.conflicts { three.has_spans_of(conflict) }
-  claim if on_conflict == :keep_current {
-    are_kept_at(result.conflicts, result.starts, ids(current), ids(result.tree))
+  claim every one in result.placed { three.has_spans_of(one.conflict) }
+  claim are_kept(result.placed, ids(current), ids(result.tree))
+  claim can_take_targets(result.placed, ids(target), ids(result.tree))
+  claim if in_order {
+    follows(ids(result.tree), order) and three.lose_nothing_in(ids(result.tree))
   }
 
-  claim if on_conflict == :refuse and result.conflicts.size > 0 { result.tree == current }
-  claim if in_order { follows(ids(result.tree), order) }
-  claim if in_order and result.conflicts.size == 0 { three.merge_to(ids(result.tree)) }
-  claim if in_order and on_conflict != :take_target { three.lose_nothing_in(ids(result.tree)) }
+  claim if in_order and result.placed.size == 0 { three.merge_to(ids(result.tree)) }
 
   var target_side = Side.new(source, target), current_side = Side.new(source, current)
 
   // Editing the current tree keeps its other nodes shared, so later comparisons stay quick.
-  var merged = current, conflicts = List<Conflict>(), starts = List<Int>()
+  var merged = current, placed = List<PlacedConflict>()
   while target_side.has_more() or current_side.has_more() {
     spec so_far = progress(target_side, current_side, merged)
 
@@ -86,7 +79,7 @@ pub fn replay(
     invariant are_between_groups(target_side, current_side)
     invariant so_far.three == three and so_far.has_rest()
     invariant if target_side.taken + current_side.taken == 0 {
-      so_far.position(so_far.done.current) == 0
+      so_far.position(so_far.done.current) == 0 and placed.size == 0
     }
 
     invariant every id in ids(merged) { ids(target).has(id) or ids(current).has(id) }
@@ -94,8 +87,10 @@ pub fn replay(
       are_exact(target_side, current_side) and follows(ids(merged), order)
     }
 
-    invariant if in_order and conflicts.size == 0 { so_far.is_merged() }
-    invariant if on_conflict == :keep_current { so_far.has_kept(conflicts, starts) }
+    invariant if in_order { three.lose_nothing_in(ids(merged)) }
+    invariant if in_order and placed.size == 0 { so_far.is_merged() }
+    invariant so_far.has_kept(placed)
+    invariant can_take_targets(placed, ids(target), ids(merged))
 
     group = next_group(edit target_side, edit current_side)
     outcome = group.outcome()
@@ -103,31 +98,49 @@ pub fn replay(
 
     (in_target, in_current) = (group.target.span, group.current.span)
     at = in_current.start + size_of(merged) - size_of(current)
-    elements = match outcome {
-      :keep => continue
-      :put(added) => added
+    match outcome {
+      :keep => {}
+      :put(added) => {
+        proof if in_order { splice_follows(so_far, group, ids(added), order) }
+        merged = pieces.splice(merged, at, at + in_current.size(), added)
+      }
       :conflict => {
-        conflicts.push(Conflict { source: group.source, target: in_target, current: in_current })
-        starts.push(at)
-        if on_conflict != :take_target { continue }
-        pieces.slice(target, in_target.start, in_target.end)
+        conflict = Conflict { source: group.source, target: in_target, current: in_current }
+        placed.push(PlacedConflict { conflict, start: at })
       }
     }
-
-    proof if in_order { splice_follows(so_far, group, ids(elements), order) }
-
-    merged = pieces.splice(merged, at, at + in_current.size(), elements)
   }
 
-  proof if in_order and conflicts.size == 0 { merge_ends(target_side, current_side, merged) }
-  if on_conflict == :refuse and not conflicts.is_empty() { merged = current }
-  Replayed {
+  proof if in_order and placed.size == 0 { merge_ends(target_side, current_side, merged) }
+  Merged {
     tree: merged,
-    conflicts,
-    starts,
+    placed,
     target_changes: target_side.taken,
     current_changes: current_side.taken,
   }
+}
+
+// The merged tree, with each conflict's span in the target in place of its current one.
+pub fn Merged.taking_targets(self, target: Tree, order: ProofOnly<List<Id>>) -> Tree {
+  spec in_order = follows(ids(target), order) and follows(ids(@tree), order)
+
+  proved require can_take_targets(@placed, ids(target), ids(@tree))
+  claim every id in ids(result) { ids(target).has(id) or ids(@tree).has(id) }
+  claim if in_order { follows(ids(result), order) }
+  claim if @placed.size == 0 { ids(result) == ids(@tree) }
+
+  var tree = @tree
+  for index, one in reverse @placed {
+    invariant can_take_targets(@placed[..index], ids(target), ids(tree))
+    invariant every id in ids(tree) { ids(target).has(id) or ids(@tree).has(id) }
+    invariant if in_order { follows(ids(tree), order) }
+
+    proof if in_order { target_follows(one, ids(target), ids(tree), order) }
+    clip = pieces.slice(target, one.conflict.target.start, one.conflict.target.end)
+    tree = pieces.splice(tree, one.start, one.end(), clip)
+  }
+
+  tree
 }
 
 // Applies README.md's three rules.
@@ -320,62 +333,63 @@ pub spec fn Three.has_spans_of(self, conflict: Conflict) -> Bool {
     and conflict.current.end <= @current.size
 }
 
-// `merged` has each conflict's current span at its place in `starts`, and those are in order. Each
-// follows the element that it did before, which fixes the place of an empty one.
-pub spec fn are_kept_at(conflicts: [Conflict], starts: [Int], current: [Id], merged: [Id]) -> Bool {
-  are_placed(conflicts, starts, merged.size) and every i, conflict in conflicts {
-    conflict.current.end <= current.size
-      and merged[starts[i]..starts[i] + conflict.current.size()]
-        == current[conflict.current.start..conflict.current.end]
-      and merged.get(starts[i] - 1) == current.get(conflict.current.start - 1)
+pub spec fn conflicts_of(placed: [PlacedConflict]) -> [Conflict] { placed.map(one => one.conflict) }
+
+// `merged` has each conflict's current span at its place, and those are in order. Each follows the
+// element that it did before, which fixes the place of an empty one.
+pub spec fn are_kept(placed: [PlacedConflict], current: [Id], merged: [Id]) -> Bool {
+  fit_in(placed, merged.size) and every one in placed {
+    span = one.conflict.current
+    span.end <= current.size
+      and merged[one.start..one.start + span.size()] == current[span.start..span.end]
+      and merged.get(one.start - 1) == current.get(span.start - 1)
   }
 }
 
-// The conflicts' current spans fit at `starts` in a sequence of this size, one after another.
-pub spec fn are_placed(conflicts: [Conflict], starts: [Int], size: Int) -> Bool {
-  starts.size == conflicts.size and every i, conflict in conflicts {
-    end = starts[i] + conflict.current.size()
-    0 <= starts[i] and end <= size and (i + 1 == starts.size or end <= starts[i + 1])
+// The conflicts' current spans fit in a sequence of this size, one after another.
+pub spec fn fit_in(placed: [PlacedConflict], size: Int) -> Bool {
+  every i, one in placed {
+    end = one.start + one.conflict.current.size()
+    end <= size and (i + 1 == placed.size or end <= placed[i + 1].start)
+  }
+}
+
+// No two conflicts touch, and each has the same neighbours in `merged` as in the target. So putting
+// its target span there keeps the elements in order.
+pub spec fn can_take_targets(placed: [PlacedConflict], target: [Id], merged: [Id]) -> Bool {
+  every j, one in placed {
+    one.is_fenced(target, merged) and every i in 0..j {
+      placed[i].start + placed[i].conflict.current.size() < one.start
+    }
   }
 }
 
 // `kept`, with each conflict's span in the target put straight after its current one.
-pub spec fn with_targets<T: Exact>(
-  kept: [T],
-  target: [T],
-  conflicts: [Conflict],
-  starts: [Int],
-) -> [T] {
-  require are_placed(conflicts, starts, kept.size)
-  require every conflict in conflicts { conflict.target.end <= target.size }
+pub spec fn with_targets<T: Exact>(kept: [T], target: [T], placed: [PlacedConflict]) -> [T] {
+  require fit_in(placed, kept.size), every one in placed { one.conflict.target.end <= target.size }
 
-  kept[..end_of(conflicts, starts, 0, kept.size)] + targets_from(kept, target, conflicts, starts, 0)
+  kept[..end_of(placed, 0, kept.size)] + targets_from(kept, target, placed, 0)
 }
 
 // The part of that which begins with one conflict's span in the target.
 pub spec fn targets_from<T: Exact>(
   kept: [T],
   target: [T],
-  conflicts: [Conflict],
-  starts: [Int],
+  placed: [PlacedConflict],
   index: Int,
 ) -> [T] {
-  require are_placed(conflicts, starts, kept.size), 0 <= index <= conflicts.size
-  require every conflict in conflicts { conflict.target.end <= target.size }
-  decreases conflicts.size - index
+  require fit_in(placed, kept.size), every one in placed { one.conflict.target.end <= target.size }
+  require 0 <= index <= placed.size
+  decreases placed.size - index
 
-  conflict = conflicts.get(index) else return []
-  start = end_of(conflicts, starts, index, kept.size)
-  end = end_of(conflicts, starts, index + 1, kept.size)
-  target[conflict.target.start..conflict.target.end]
-    + kept[start..end]
-    + targets_from(kept, target, conflicts, starts, index + 1)
+  one = placed.get(index) else return []
+  target[one.conflict.target.start..one.conflict.target.end]
+    + kept[end_of(placed, index, kept.size)..end_of(placed, index + 1, kept.size)]
+    + targets_from(kept, target, placed, index + 1)
 }
 
 // Where a conflict's current span ends. After the last conflict, it's where the sequence does.
-pub spec fn end_of(conflicts: [Conflict], starts: [Int], index: Int, size: Int) -> Int {
-  require starts.size == conflicts.size
-
-  conflict = conflicts.get(index) else return size
-  starts[index] + conflict.current.size()
+pub spec fn end_of(placed: [PlacedConflict], index: Int, size: Int) -> Int {
+  one = placed.get(index) else return size
+  one.start + one.conflict.current.size()
 }

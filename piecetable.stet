@@ -9,14 +9,17 @@ pub module
 import ./changes
 import ./drift
 import ./identity { addresses_of, are_aligned, follows, with_added }
-import ./merge
+import ./merge { PlacedConflict }
 import ./pieces { Piece, Tree, ids_of }
 import ./storage { Storage, is_within, look_up }
 
 pub type Change = changes.Change
 pub type Span = changes.Span
 pub type Conflict = merge.Conflict
-pub type OnConflict = merge.OnConflict
+
+// If there are conflicts, a replay either changes nothing, or gives each of them the elements of
+// one side or both, and lets the other groups go through.
+pub type OnConflict = refuse | keep_current | take_target | keep_both
 
 // An element's id, which only claims use. It has nothing to do with a table's `id`.
 pub type Id = identity.Id
@@ -171,10 +174,10 @@ pub fn PieceTable.replay(
 
   // Keeping both is keeping current, with the target's spans added. proved.stet makes both calls.
   claim if on_conflict is :keep_current | :keep_both {
-    kept = merge.replay(source.tree, target.tree, old @tree, :keep_current, old @order)
+    kept = merge.three_way(source.tree, target.tree, old @tree, old @order)
     elements = look_up(@stored(), pieces.addresses(kept.tree))
-    both = merge.with_targets(elements, @contents_of(target), kept.conflicts, kept.starts)
-    result == kept.conflicts
+    both = merge.with_targets(elements, @contents_of(target), kept.placed)
+    result == merge.conflicts_of(kept.placed)
       and identical(@contents(), if on_conflict == :keep_both { both } else { elements })
   }
 
@@ -183,49 +186,61 @@ pub fn PieceTable.replay(
     if are_own and (old self).is_aligned_with(snapshot) { @is_aligned_with(snapshot) }
   }
 
-  choice: OnConflict = if on_conflict == :keep_both { :keep_current } else { on_conflict }
-  replayed = merge.replay(source.tree, target.tree, @tree, choice, @order)
-  if on_conflict == :refuse and not replayed.conflicts.is_empty() { return replayed.conflicts }
-
-  has_drifted = drift.is_worth_clearing(
-    @replays - source.replays,
-    replayed.target_changes,
-    replayed.current_changes,
+  merged = merge.three_way(source.tree, target.tree, @tree, @order)
+  should_rebuild = drift.is_worth_clearing(
+    replays_since: @replays - source.replays,
+    changes_made: merged.target_changes,
+    changes_kept: merged.current_changes,
   )
-  @tree = if has_drifted { drift.rebuilt_on(target.tree, replayed.tree) } else { replayed.tree }
-  @replays += 1
 
-  if on_conflict == :keep_both { @paste_targets(target, replayed.conflicts, replayed.starts) }
-  replayed.conflicts
+  match on_conflict {
+    :refuse => if merged.placed.is_empty() { @adopt(merged.tree, target, should_rebuild) }
+    :keep_current => @adopt(merged.tree, target, should_rebuild)
+    :take_target => @adopt(merged.taking_targets(target.tree, @order), target, should_rebuild)
+    :keep_both => {
+      @adopt(merged.tree, target, should_rebuild)
+      @paste_targets(target, merged.placed)
+    }
+  }
+
+  merged.placed.map(one => one.conflict)
 }
 
-// Puts each conflict's span in the target after its current one, which is at its place in `starts`.
+// Lets a replay go through, by making its tree the sequence.
+fn PieceTable.adopt(edit self, tree: Tree, target: Snapshot, should_rebuild: Bool) {
+  proved require is_within(pieces.addresses(tree), @storage.size)
+  claim @ids() == pieces.ids(tree)
+
+  @tree = if should_rebuild { drift.rebuilt_on(target.tree, tree) } else { tree }
+  @replays += 1
+}
+
+// Puts each conflict's span in the target after its current one.
 //
 // Pasting makes those elements new ones, as they have to be for reports to stay exact. Both spans
 // may hold the same element, and another snapshot may have the two in the opposite order.
-fn PieceTable.paste_targets(edit self, target: Snapshot, conflicts: [Conflict], starts: [Int]) {
+fn PieceTable.paste_targets(edit self, target: Snapshot, placed: [PlacedConflict]) {
   require @covers(target)
-  proved require merge.are_placed(conflicts, starts, @size())
-  proved require every conflict in conflicts { conflict.target.end <= target.size() }
+  proved require merge.fit_in(placed, @size())
+  proved require every one in placed { one.conflict.target.end <= target.size() }
 
   spec kept = (old self).contents()
   spec of_target = (old self).contents_of(target)
   claim @id == old @id and identical(@stored(), (old self).stored())
-  claim identical(@contents(), merge.with_targets(kept, of_target, conflicts, starts))
-  claim if conflicts.size == 0 { @ids() == (old self).ids() }
+  claim identical(@contents(), merge.with_targets(kept, of_target, placed))
+  claim if placed.size == 0 { @ids() == (old self).ids() }
   claim every element_id in (old self).ids() { @ids().has(element_id) }
   claim every snapshot: Snapshot {
     if (old self).is_aligned_with(snapshot) { @is_aligned_with(snapshot) }
   }
 
-  for index, conflict in reverse conflicts {
-    spec untouched = kept[..merge.end_of(conflicts, starts, index, kept.size)]
-    spec done = merge.targets_from(kept, of_target, conflicts, starts, index)
+  for index, one in reverse placed {
+    spec untouched = kept[..merge.end_of(placed, index, kept.size)]
+    spec done = merge.targets_from(kept, of_target, placed, index)
 
     invariant identical(@contents(), untouched + done)
 
-    clip = target.slice(conflict.target.start, conflict.target.end)
-    @paste(starts[index] + conflict.current.size(), clip)
+    @paste(one.end(), target.slice(one.conflict.target.start, one.conflict.target.end))
   }
 }
 

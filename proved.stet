@@ -271,14 +271,11 @@ pub fn keep_current_and_both(
   table.restore(current)
   again = table.replay(source, target, :keep_both)
   proof_only(
-    again == conflicts and any starts: List<Int> {
-      merge.are_kept_at(conflicts, starts, current.ids(), kept.ids())
-        and table.contents() == merge.with_targets(
-          table.contents_of(kept),
-          table.contents_of(target),
-          conflicts,
-          starts,
-        )
+    again == conflicts and any placed: List<merge.PlacedConflict> {
+      merge.conflicts_of(placed) == conflicts
+        and merge.are_kept(placed, current.ids(), kept.ids())
+        and table.contents()
+          == merge.with_targets(table.contents_of(kept), table.contents_of(target), placed)
     }
   )
 }

@@ -165,9 +165,7 @@ proof fn splice_follows(so_far: Progress, group: Group, elements: [Id], order: [
   spec at = so_far.position(span.start)
 
   require three.follow(order), follows(merged, order), group.is_fenced(three), group.is_of(three)
-  require elements == ids(group.target.added)
-    or elements == ids(group.current.added)
-    or elements == within(three.target, group.target.span)
+  require elements == ids(group.target.added) or elements == ids(group.current.added)
   require so_far.has_rest(), group.comes_after(three, so_far.done)
   require at == 0 or so_far.done.current < span.start
 
@@ -189,6 +187,23 @@ proof fn splice_follows(so_far: Progress, group: Group, elements: [Id], order: [
   if end < merged.size {
     prove every id in elements { identity.rank(order, id) < identity.rank(order, merged[end]) }
   }
+}
+
+// On each side of the conflict, the two sequences either have the same element or both end.
+spec fn PlacedConflict.is_fenced(self, target: [Id], merged: [Id]) -> Bool {
+  (span, end) = (@conflict.target, @start + @conflict.current.size())
+  end <= merged.size
+    and span.end <= target.size
+    and merged.get(@start - 1) == target.get(span.start - 1)
+    and merged.get(end) == target.get(span.end)
+}
+
+// So the target's elements belong between those two.
+proof fn target_follows(one: PlacedConflict, target: [Id], merged: [Id], order: [Id]) {
+  require one.is_fenced(target, merged), follows(target, order), follows(merged, order)
+
+  spec end = one.start + one.conflict.current.size()
+  claim follows(merged[..one.start] + within(target, one.conflict.target) + merged[end..], order)
 }
 
 // What a group that isn't a conflict becomes.
@@ -282,10 +297,10 @@ spec fn Progress.is_merged(self) -> Bool {
 }
 
 // The conflicts so far are all in that part, where no later group can move them.
-spec fn Progress.has_kept(self, conflicts: [Conflict], starts: [Int]) -> Bool {
+spec fn Progress.has_kept(self, placed: [PlacedConflict]) -> Bool {
   require @has_rest()
 
-  are_kept_at(conflicts, starts, @three.current, @merged[..@position(@done.current)])
+  are_kept(placed, @three.current, @merged[..@position(@done.current)])
 }
 
 // A stretch that both sides have is already merged.
