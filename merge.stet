@@ -49,8 +49,12 @@ type Side {
   claim if are_aligned(ids(@source), ids(@tree)) {
     changes.is_exact(ids(@source), ids(@tree), @report)
   }
-  claim @taken <= @report.size
+  claim @taken <= @report.size and agree_until_next(@source, @tree, @report, @taken)
   claim every id in ids(@added) { ids(@tree).has(id) }
+
+// The two reports, which are read together in the order of the source.
+type Sides { target: Side, current: Side }
+  claim @target.source == @current.source
 
 const no_change = Change { before: Span { start: 0, end: 0 }, after: Span { start: 0, end: 0 } }
 
@@ -68,31 +72,29 @@ pub fn three_way(source: Tree, target: Tree, current: Tree, order: ProofOnly<Lis
 
   claim if in_order and result.placed.size == 0 { three.merge_to(ids(result.tree)) }
 
-  var target_side = Side.new(source, target), current_side = Side.new(source, current)
+  var sides = Sides { target: Side.new(source, target), current: Side.new(source, current) }
 
   // Editing the current tree keeps its other nodes shared, so later comparisons stay quick.
   var merged = current, placed = List<PlacedConflict>()
-  while target_side.has_more() or current_side.has_more() {
-    spec so_far = progress(target_side, current_side, merged)
+  while sides.have_more() {
+    spec so_far = progress(sides, merged)
 
     // Each pass takes a whole group, so no later change touches it.
-    invariant are_between_groups(target_side, current_side)
+    invariant sides.are_between_groups()
     invariant so_far.three == three and so_far.has_rest()
-    invariant if target_side.taken + current_side.taken == 0 {
+    invariant if not sides.have_taken_any() {
       so_far.position(so_far.done.current) == 0 and placed.size == 0
     }
 
     invariant every id in ids(merged) { ids(target).has(id) or ids(current).has(id) }
-    invariant if in_order {
-      are_exact(target_side, current_side) and follows(ids(merged), order)
-    }
+    invariant if in_order { sides.are_exact() and follows(ids(merged), order) }
 
     invariant if in_order { three.lose_nothing_in(ids(merged)) }
     invariant if in_order and placed.size == 0 { so_far.is_merged() }
     invariant so_far.has_kept(placed)
     invariant can_take_targets(placed, ids(target), ids(merged))
 
-    group = next_group(edit target_side, edit current_side)
+    group = sides.next_group()
     outcome = group.outcome()
     proof if in_order and outcome is not :conflict { merge_grows(so_far, group, outcome) }
 
@@ -111,12 +113,12 @@ pub fn three_way(source: Tree, target: Tree, current: Tree, order: ProofOnly<Lis
     }
   }
 
-  proof if in_order and placed.size == 0 { merge_ends(target_side, current_side, merged) }
+  proof if in_order and placed.size == 0 { merge_ends(sides, merged) }
   Merged {
     tree: merged,
     placed,
-    target_changes: target_side.taken,
-    current_changes: current_side.taken,
+    target_changes: sides.target.taken,
+    current_changes: sides.current.taken,
   }
 }
 
@@ -172,79 +174,54 @@ fn has_all(tree: Tree, wanted: Tree) -> Bool {
 }
 
 // Takes the next change of either side, and all that overlap or touch it, directly or not.
-fn next_group(edit target: Side, edit current: Side) -> Group {
-  spec three = three_of((old target).source, (old target).tree, (old current).tree)
+fn Sides.next_group(edit self) -> Group {
+  proved require @are_between_groups(), @have_more()
+  claim @are_between_groups() and @have_taken_any() and @have_read(old self, result)
+  claim result.is_fenced(@three()) and result.comes_after(@three(), (old self).done())
+  claim if (old self).are_exact() { result.is_of(@three()) }
 
-  proved require are_between_groups(target, current), target.has_more() or current.has_more()
-  claim are_between_groups(target, current) and reached(target, current) == result.source.end
-  claim reached(old target, old current) <= result.source.start
-  claim result.source.end <= size_of(target.source)
-  claim target.has_read(old target, result.source, result.target)
-  claim current.has_read(old current, result.source, result.current)
-  claim target.taken + current.taken > 0
-  claim old target.taken + old current.taken == 0
-    or done(old target, old current).current < result.current.span.start
-  claim result.is_fenced(three) and result.comes_after(three, done(old target, old current))
-  claim if are_exact(old target, old current) { result.is_of(three) }
+  start = @next_start()
+  @target.open(start)
+  @current.open(start)
 
-  proof {
-    read_report(target)
-    read_report(current)
-  }
+  var span = Span { start, end: start }, has_clash = false
+  while @next_start() <= span.end {
+    invariant @are_in_group(span)
 
-  start = min(target.next_start(), current.next_start())
-  target.open(start)
-  current.open(start)
-
-  var end = start, has_clash = false
-  while min(target.next_start(), current.next_start()) <= end {
-    invariant end == max(start, reached(target, current)) and end <= size_of(target.source)
-    invariant target.start <= max(start, target.last().before.end) + target.shift()
-    invariant current.start <= max(start, current.last().before.end) + current.shift()
-    invariant start <= min(target.next_start(), current.next_start())
-    invariant start == min(target.next_start(), current.next_start())
-      or start <= reached(target, current)
-    invariant target.taken + current.taken > 0
-      or start == min(target.next_start(), current.next_start())
-    invariant if are_exact(target, current) { is_group_so_far(target, current, start) }
-
-    proof {
-      read_report(target)
-      read_report(current)
-    }
-
-    spec (earlier_target, earlier_current) = (target, current)
-
-    if target.next_start() <= current.next_start() { target.advance() } else { current.advance() }
-    proof if are_exact(earlier_target, earlier_current) {
-      if earlier_target.next_start() <= earlier_current.next_start() {
-        group_grows(earlier_target, target, current, start)
-      } else {
-        group_grows(earlier_current, current, target, start)
-      }
-    }
+    @take_change(edit span)
 
     // Changes are taken in order, so a new one can only overlap the other side's last.
-    if clash(target.last(), current.last()) { has_clash = true }
-    end = max(target.last().before.end, current.last().before.end)
-    proof {
-      read_report(target)
-      read_report(current)
-    }
+    if clash(@target.last(), @current.last()) { has_clash = true }
   }
 
-  proof if are_exact(target, current) {
-    collect_unchanged(target, current, start, end)
-    collect_unchanged(current, target, start, end)
-  }
-
+  proof if @are_exact() { group_ends(self, span) }
   Group {
-    source: Span { start, end },
-    target: target.part_until(end),
-    current: current.part_until(end),
+    source: span,
+    target: @target.part_until(span.end),
+    current: @current.part_until(span.end),
     has_clash,
   }
 }
+
+// Takes whichever change comes next into the group, and extends the group's span in the source.
+fn Sides.take_change(edit self, edit span: Span) {
+  proved require @are_in_group(span), @next_start() <= span.end
+  claim @are_in_group(span) and @have_taken_any()
+
+  if @target.next_start() <= @current.next_start() {
+    @target.advance()
+    proof if @are_exact() { group_grows(old @target, @target, @current, span.start) }
+  } else {
+    @current.advance()
+    proof if @are_exact() { group_grows(old @current, @current, @target, span.start) }
+  }
+
+  span.end = max(@target.last().before.end, @current.last().before.end)
+}
+
+fn Sides.have_more(self) -> Bool { @target.has_more() or @current.has_more() }
+
+fn Sides.next_start(self) -> Int { min(@target.next_start(), @current.next_start()) }
 
 fn clash(one: Change, other: Change) -> Bool {
   (one.after.size() > 0 or other.after.size() > 0)
@@ -253,7 +230,9 @@ fn clash(one: Change, other: Change) -> Bool {
 }
 
 fn Side.new(source: Tree, tree: Tree) -> Side {
-  Side { source, tree, report: changes.between(source, tree) }
+  report = changes.between(source, tree)
+  proof read_report(source, tree, report, 0)
+  Side { source, tree, report }
 }
 
 fn Side.has_more(self) -> Bool { @taken < @report.size }
@@ -272,7 +251,6 @@ fn Side.position(self, in_source: Int) -> Int {
   proved require @is_at(in_source)
   claim 0 <= result <= size_of(@tree)
 
-  proof read_report(self)
   @last().after.end + (in_source - @last().before.end)
 }
 
@@ -288,10 +266,10 @@ fn Side.open(edit self, source_start: Int) {
 fn Side.advance(edit self) {
   proved require @has_more()
 
-  proof read_report(self)
   span = @report[@taken].after
   @added = pieces.concat(@added, pieces.slice(@tree, span.start, span.end))
   @taken += 1
+  proof read_report(@source, @tree, @report, @taken)
 }
 
 fn Side.part_until(self, source_end: Int) -> Part {

@@ -15,16 +15,47 @@ spec fn Side.is_at(self, in_source: Int) -> Bool {
 // How far this side's positions are from the source's, after its last change.
 spec fn Side.shift(self) -> Int { @last().after.end - @last().before.end }
 
+spec fn Sides.three(self) -> Three { three_of(@target.source, @target.tree, @current.tree) }
+
+// Whether either side has taken a change yet.
+spec fn Sides.have_taken_any(self) -> Bool { @target.taken > 0 or @current.taken > 0 }
+
 // Where the changes that have been taken end, in the source.
-spec fn reached(target: Side, current: Side) -> Int {
-  max(target.last().before.end, current.last().before.end)
+spec fn reached(one: Side, other: Side) -> Int {
+  max(one.last().before.end, other.last().before.end)
 }
 
 // No change that has been taken touches one that hasn't.
-spec fn are_between_groups(target: Side, current: Side) -> Bool {
-  target.source == current.source
-    and (target.taken + current.taken == 0
-      or reached(target, current) < min(target.next_start(), current.next_start()))
+spec fn Sides.are_between_groups(self) -> Bool {
+  not @have_taken_any() or reached(@target, @current) < @next_start()
+}
+
+// A group has been opened, and the changes that have been taken into it cover this span of the
+// source. Until its first is taken, the span is empty, and is where that change starts.
+spec fn Sides.are_in_group(self, span: Span) -> Bool {
+  has_first_change = @have_taken_any() and span.start <= reached(@target, @current)
+  span.end == max(span.start, reached(@target, @current))
+    and span.end <= size_of(@target.source)
+    and span.start <= @next_start()
+    and (has_first_change or span.start == @next_start())
+    and @target.has_opened(span.start)
+    and @current.has_opened(span.start)
+    and (not @are_exact() or is_group_so_far(@target, @current, span.start))
+}
+
+// For a group that starts here in the source, this side's part starts no later than it has read to.
+spec fn Side.has_opened(self, source_start: Int) -> Bool {
+  @start <= max(source_start, @last().before.end) + @shift()
+}
+
+// Since they were `earlier`, the sides have read just this group, which touches none before it.
+spec fn Sides.have_read(self, earlier: Sides, group: Group) -> Bool {
+  reached(earlier.target, earlier.current) <= group.source.start
+    and group.source.end == reached(@target, @current)
+    and group.source.end <= size_of(@target.source)
+    and @target.has_read(earlier.target, group.source, group.target)
+    and @current.has_read(earlier.current, group.source, group.current)
+    and (not earlier.have_taken_any() or earlier.done().current < group.current.span.start)
 }
 
 // Since it was `earlier`, the side has read one group, which has this span in the source.
@@ -37,30 +68,34 @@ spec fn Side.has_read(self, earlier: Side, in_source: Span, part: Part) -> Bool 
     and part.added == @added
 }
 
-// What a side's report says of its next change, and of the stretch before it.
-proof fn read_report(side: Side) {
-  spec (start, end) = (side.last().before.end, side.unchanged_end())
+// The tree has the source's elements from the last change that was taken to the next, and that one
+// is in range. If there's no next one, the two are the same to their ends.
+spec fn agree_until_next(source: Tree, tree: Tree, report: [Change], taken: Int) -> Bool {
+  require 0 <= taken <= report.size
 
-  claim start <= end and end + side.shift() <= size_of(side.tree)
-  claim ids(side.source)[start..end] == ids(side.tree)[start + side.shift()..end + side.shift()]
-  claim if side.has_more() {
-    next = side.report[side.taken]
-    next.after.start == next.before.start + side.shift()
-      and next.before.end <= size_of(side.source)
-      and next.after.end <= size_of(side.tree)
-  } else {
-    size_of(side.tree) == end + side.shift()
-  }
+  last = if taken > 0 { report[taken - 1] } else { no_change }
+  next = report.get(taken)
+  source_end = next?.before.start else size_of(source)
+  tree_end = next?.after.start else size_of(tree)
+  last.before.end <= source_end <= (next?.before.end else source_end) <= size_of(source)
+    and last.after.end <= tree_end <= (next?.after.end else tree_end) <= size_of(tree)
+    and source_end - last.before.end == tree_end - last.after.end
+    and ids(source)[last.before.end..source_end] == ids(tree)[last.after.end..tree_end]
+}
 
-  (before, after) = (ids(side.source), ids(side.tree))
-  if side.has_more() {
-    changes.each_change(before, after, side.report, before.size, after.size, side.taken)
+// That's true at every point in a report.
+proof fn read_report(source: Tree, tree: Tree, report: [Change], taken: Int) {
+  require changes.is_report(ids(source), ids(tree), report), 0 <= taken <= report.size
+  claim agree_until_next(source, tree, report, taken)
+
+  if taken < report.size {
+    changes.each_change(ids(source), ids(tree), report, size_of(source), size_of(tree), taken)
   }
 }
 
 spec fn Side.is_exact(self) -> Bool { changes.is_exact(ids(@source), ids(@tree), @report) }
 
-spec fn are_exact(one: Side, other: Side) -> Bool { one.is_exact() and other.is_exact() }
+spec fn Sides.are_exact(self) -> Bool { @target.is_exact() and @current.is_exact() }
 
 spec fn without(list: [Id], unwanted: [Id]) -> [Id] { list.filter(id => not unwanted.has(id)) }
 
@@ -92,7 +127,6 @@ proof fn collect_unchanged(side: Side, other: Side, start: Int, until: Int) {
   require start <= until <= max(start, reached(side, other))
   claim side.has_collected(other.tree, until)
 
-  read_report(side)
   at = max(start, side.last().before.end)
   (own, unchanged) = (ids(side.tree), ids(side.source)[at..until])
   prove own[side.start..until + side.shift()] == own[side.start..at + side.shift()] + unchanged
@@ -109,7 +143,6 @@ proof fn group_grows(earlier: Side, side: Side, other: Side, start: Int) {
   require ids(side.added) == ids(earlier.added) + within(ids(side.tree), side.last().after)
   claim is_group_so_far(side, other, start)
 
-  read_report(earlier)
   change = side.last()
   collect_unchanged(earlier, other, start, change.before.start)
   (source, own) = (ids(side.source), ids(side.tree))
@@ -118,6 +151,16 @@ proof fn group_grows(earlier: Side, side: Side, other: Side, start: Int) {
   prove every i in change.before.start..change.before.end { not own.has(source[i]) }
   prove without(added, source) == added
   prove side.has_collected(other.tree, change.before.end)
+}
+
+// Each side's part runs on to the group's end, past its own last change.
+proof fn group_ends(sides: Sides, span: Span) {
+  require sides.are_in_group(span), sides.are_exact(), span.end < sides.next_start()
+  claim sides.target.has_collected(sides.current.tree, span.end)
+  claim sides.current.has_collected(sides.target.tree, span.end)
+
+  collect_unchanged(sides.target, sides.current, span.start, span.end)
+  collect_unchanged(sides.current, sides.target, span.start, span.end)
 }
 
 spec fn within(list: [Id], span: Span) -> [Id] {
@@ -251,9 +294,9 @@ spec fn Three.stretches_merge(self, of_target: [Id], of_current: [Id], merged: [
 // How much of the target, and of the current sequence, the groups so far have covered.
 spec data Done { target: Int, current: Int }
 
-spec fn done(target: Side, current: Side) -> Done {
-  in_source = reached(target, current)
-  Done { target: in_source + target.shift(), current: in_source + current.shift() }
+spec fn Sides.done(self) -> Done {
+  in_source = reached(@target, @current)
+  Done { target: in_source + @target.shift(), current: in_source + @current.shift() }
 }
 
 // The two sequences are the same from there to this group.
@@ -267,9 +310,8 @@ spec fn Group.comes_after(self, three: Three, earlier: Done) -> Bool {
 // A replay between two groups.
 spec data Progress { three: Three, done: Done, merged: List<Id> }
 
-spec fn progress(target: Side, current: Side, merged: Tree) -> Progress {
-  three = three_of(target.source, target.tree, current.tree)
-  Progress { three, done: done(target, current), merged: ids(merged) }
+spec fn progress(sides: Sides, merged: Tree) -> Progress {
+  Progress { three: sides.three(), done: sides.done(), merged: ids(merged) }
 }
 
 // Converts a position in the part of the current sequence that's still to come.
@@ -364,13 +406,13 @@ proof fn merge_grows(so_far: Progress, group: Group, outcome: Outcome) {
 }
 
 // After the last group, the two sides are the same.
-proof fn merge_ends(target: Side, current: Side, merged: Tree) {
-  spec so_far = progress(target, current, merged)
+proof fn merge_ends(sides: Sides, merged: Tree) {
+  spec so_far = progress(sides, merged)
 
-  require are_between_groups(target, current), not target.has_more(), not current.has_more()
+  require sides.are_between_groups(), not sides.have_more()
   require so_far.has_rest(), so_far.is_merged()
 
   claim so_far.three.merge_to(ids(merged))
 
-  merge_skips(so_far, Done { target: size_of(target.tree), current: size_of(current.tree) })
+  merge_skips(so_far, Done { target: so_far.three.target.size, current: so_far.three.current.size })
 }
