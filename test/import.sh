@@ -32,13 +32,18 @@ readme_example 1 | check_release \
 '[10, 11, 12, 20, 40]
 1..1 became 1..3
 2..3 became 4..4
-[30, 40, 10, 11, 12, 20, 40]
-[10, 20, 30, 40]
-[50, 10, 20]'
+[10, 20, 30, 40]'
 
 readme_example 2 | check_release \
+'[30, 40, 10, 20, 30, 40]
+[50, 30, 40]'
+
+readme_example 3 | check_release \
 'the quick fox naps
-quick: sly or red?
+the sly fox naps'
+
+readme_example 4 | check_release \
+'quick: sly or red?
 the red fox naps
 the redsly fox naps'
 
