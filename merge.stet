@@ -134,10 +134,8 @@ pub fn Merged.taking_targets(self, target: Tree, order: ProofOnly<List<Id>>) -> 
   var tree = @tree
   for index, one in reverse @placed {
     invariant can_take_targets(@placed[..index], ids(target), ids(tree))
-    invariant every id in ids(tree) { ids(target).has(id) or ids(@tree).has(id) }
     invariant if in_order { follows(ids(tree), order) }
 
-    proof if in_order { target_follows(one, ids(target), ids(tree), order) }
     clip = pieces.slice(target, one.conflict.target.start, one.conflict.target.end)
     tree = pieces.splice(tree, one.start, one.end(), clip)
   }

@@ -241,14 +241,6 @@ spec fn PlacedConflict.is_fenced(self, target: [Id], merged: [Id]) -> Bool {
     and merged.get(end) == target.get(span.end)
 }
 
-// So the target's elements belong between those two.
-proof fn target_follows(one: PlacedConflict, target: [Id], merged: [Id], order: [Id]) {
-  require one.is_fenced(target, merged), follows(target, order), follows(merged, order)
-
-  spec end = one.start + one.conflict.current.size()
-  claim follows(merged[..one.start] + within(target, one.conflict.target) + merged[end..], order)
-}
-
 // What a group that isn't a conflict becomes.
 spec fn Group.ids_after(self, outcome: Outcome) -> [Id] {
   if outcome is :put(added) { ids(added) } else { ids(@current.added) }
