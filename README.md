@@ -169,11 +169,11 @@ The pieces are in a balanced tree whose nodes are shared between snapshots. Neig
 - **Replaying an edit forwards doesn't always redo it.** That conflicts if something else has been inserted at the same place. If you type "ab" and then "cd", and undo "ab", no choice for that conflict gives "abcd" back. So take a snapshot on each side of the undo, and replay from after the undo to before it.
 - **In a replay between slices, the rest of the sequence counts as inserted at their ends.** So a conflict can span the whole sequence, and taking the target then drops the rest. If you replace "three" with "3" in "one two three four", and replay from the slice "3" to the slice "three", taking the target leaves only "three". Slices that are an element wider on each side avoid that.
 - **Content that's moved by cut and paste is new.** So a branch's delete of it is dropped, and content that both branches moved to different places comes out twice. Neither is a conflict. If one branch of "one two three " moves "one " to the middle and the other moves it to the end, they merge to "two one three one ".
-- **After keeping both, the branch's later deletes in that span are dropped with no conflict, and its other edits there conflict.** That's because the branch still has the old elements, and the merge has new ones. If you merge "eggs,milk," into "eggs,tea,", and the branch then deletes "milk,", replaying that leaves "eggs,tea,milk,". So bring the branch up to the merge before you edit it further: with the branch restored, call `replay(branch, merged)`. Then replay its later edits with `merged` as the source.
+- **After keeping both, the branch's later deletes in a conflict's target span are dropped with no conflict, and its other edits there conflict.** That's because the branch still has the old elements, and the merge has new ones. If you merge "eggs,milk," into "eggs,tea,", and the branch then deletes "milk,", replaying that leaves "eggs,tea,milk,". So bring the branch up to the merge before you edit it further: with the branch restored, call `replay(branch, merged)`. Then replay its later edits with `merged` as the source.
 
 ### Time
 - **The times for `changes_to` and `replay` don't hold in builds for JavaScript or Go,** which are `--js`, `--lib js` and `--lib go`. There each call takes time for all the pieces, so after 200,000 edits, undoing a keystroke takes 20 to 130 ms. The answers are the same. Those builds can't tell that two snapshots share a node without reading all that's under it, and reports never guess. Use `--wasm` or `--lib wasm` in place of JavaScript, and from Go, call a `--lib c` build through cgo.
-- **An undo may take time for later edits that were cancelled out of turn,** such as an insert that was deleted again, or one that was undone while a later edit stayed. So may any other replay. Edits that were undone latest first cost nothing. Apart from these two limits, a series of undos or redos that keeps a few other edits stays quick however long it is, and so does the report across each.
+- **An undo may take time for later edits that were cancelled out of turn,** such as an insert that was deleted again, or one that was undone while a later edit stayed. So may any other replay. Edits that were undone latest first cost nothing. Apart from this, and from the builds above, a series of undos or redos that keeps a few other edits stays quick however long it is, and so does the report across each.
 - **The times leave out two things that earlier calls pay for.** One is freeing the pieces that nothing refers to any more. The other is doubling the list of storage's blocks now and then, which moves no element.
 
 ### Memory
